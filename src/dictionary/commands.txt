@@ -21,3 +21,5 @@
 
 # Propulsion
 0x0301 | PROP_FIRE_THRUSTER | maneuver | hazardous | Fire the cold-gas thruster
+  duration decimal 0.1..30.0 s
+  nozzle choice fore aft

@@ -1,6 +1,8 @@
 // The commands that the spacecraft knows, and the conditions on each.
 pub module
 
+import ./parameter { Parameter }
+
 pub type Mode = safe | detumble | nominal | science | maneuver
 
 pub data Entry {
@@ -11,6 +13,7 @@ pub data Entry {
   modes: List<Mode>,
   is_hazardous: Bool = false,
   is_retired: Bool = false,
+  parameters: List<Parameter> = [],
 }
 
 pub type Dictionary {

@@ -1,18 +1,26 @@
 // Reads a dictionary from its text. README.md describes the format.
 pub module
 
-import ./dictionary { Clash, Dictionary, Entry, Mode }
+import decimal
+import ./dictionary { Dictionary, Entry, Mode }
+import ./parameter { Parameter, read_number }
 
 pub data BadLine { number: Int, problem: Problem }
 
-pub table Problem | message: Str {
-  bad_heading     | "expected OPCODE | NAME | MODES | FLAGS | SUMMARY"
-  bad_opcode      | "an opcode is a number from 0x0000 to 0xFFFF"
-  bad_name        | "a command's name is made of capital letters, digits and underscores"
-  bad_modes       | "expected any, or some of safe, detumble, nominal, science and maneuver"
-  bad_flag        | "the only flags are hazardous and retired"
-  repeated_opcode | "an earlier command has this opcode"
-  repeated_name   | "an earlier command has this name"
+pub table Problem    | message: Str {
+  bad_heading        | "expected OPCODE | NAME | MODES | FLAGS | SUMMARY"
+  bad_opcode         | "an opcode is a number from 0x0000 to 0xFFFF"
+  bad_name           | "a command's name is made of capital letters, digits and underscores"
+  bad_modes          | "expected any, or some of safe, detumble, nominal, science and maneuver"
+  bad_flag           | "the only flags are hazardous and retired"
+  repeated_opcode    | "an earlier command has this opcode"
+  repeated_name      | "an earlier command has this name"
+  no_heading         | "an indented line needs a command above it"
+  bad_parameter      | "expected a name, and then int RANGE, decimal RANGE or choice NAMES"
+  bad_range          | "expected LOW..HIGH, with LOW no higher than HIGH and both within 32 bits"
+  bad_places         | "an int has no decimal places, and a decimal's bounds have the same number"
+  repeated_choice    | "two choices have the same name"
+  repeated_parameter | "the command already has a parameter with this name"
 }
 
 const builtin_text: Str = embed "commands.txt"
@@ -25,22 +33,34 @@ pub fn builtin() -> Dictionary {
 
 // One mistake rejects the whole text, since a misspelled flag could hide a hazard.
 pub fn parse(text: Str) -> Dictionary {
-  var dictionary = Dictionary.new()
+  // Each entry, with the number of its first line.
+  var entries = List<(Int, Entry)>()
   for index, line in text.lines() {
     if line.is_blank() or line.trim().starts_with("#") { continue }
 
-    entry = parse_heading(line) catch problem { fail BadLine { number: index + 1, problem } }
+    number = index + 1
+    parse_line(edit entries, number, line) catch problem { fail BadLine { number, problem } }
+  }
+
+  var dictionary = Dictionary.new()
+  for (number, entry) in take entries {
     dictionary.add(entry) catch clash {
-      fail BadLine { number: index + 1, problem: clash_problem(clash) }
+      problem: Problem = match clash {
+        :opcode => :repeated_opcode
+        :name => :repeated_name
+      }
+
+      fail BadLine { number, problem }
     }
   }
 
   dictionary
 }
 
-table clash_problem(clash: Clash) -> Problem {
-  :opcode => :repeated_opcode
-  :name   => :repeated_name
+fn parse_line(edit entries: List<(Int, Entry)>, number: Int, line: Str) {
+  if not line[0].is_space() { return entries.push((number, parse_heading(line))) }
+  if entries.is_empty() { fail Problem.no_heading }
+  parse_detail(edit entries[entries.size - 1].1, line.words().list())
 }
 
 fn parse_heading(line: Str) -> Entry {
@@ -70,4 +90,45 @@ fn parse_modes(text: Str) -> List<Mode> {
   if text == "any" { return copy Mode.all }
   if text.is_empty() { fail Problem.bad_modes }
   text.words().map(word => Mode.from_name(word) else fail Problem.bad_modes)
+}
+
+// Adds what an indented line says to the entry above it.
+fn parse_detail(edit entry: Entry, words: [Str]) {
+  parameter = match words {
+    [name, "int" | "decimal", range, ..] => {
+      parse_number(name, words[1] == "int", range, words[3..].join(" "))
+    }
+    [name, "choice", _, ..] => parse_choice(name, words[2..])
+    else => fail Problem.bad_parameter
+  }
+
+  if entry.parameters.any(other => other.name == parameter.name) { fail Problem.repeated_parameter }
+  entry.parameters.push(parameter)
+}
+
+// The bounds say how many places the number has, so 0.0..1.0 goes in tenths.
+fn parse_number(name: Str, is_whole: Bool, range: Str, unit: Str) -> Parameter {
+  (low_text, some(high_text)) = range.cut_text("..") else fail Problem.bad_range
+  places = decimal.Places.of(count_places(low_text)) else fail Problem.bad_range
+  if count_places(high_text) != places or is_whole != (places == 0) { fail Problem.bad_places }
+
+  low = read_number(low_text, places) else fail Problem.bad_range
+  high = read_number(high_text, places) else fail Problem.bad_range
+  if low > high { fail Problem.bad_range }
+  Parameter { name, low, high, notation: :number(places, unit) }
+}
+
+fn count_places(number: Str) -> Int {
+  (_, some(fraction)) = number.cut('.') else return 0
+  fraction.bytes.count(c => c.is_digit())
+}
+
+fn parse_choice(name: Str, choices: [Str]) -> Parameter {
+  // The operator may type a choice in either case.
+  if Set.of(choices.map(choice => choice.lower_ascii())).size < choices.size {
+    fail Problem.repeated_choice
+  }
+
+  names: List<Text> = choices.map(choice => copy choice)
+  Parameter { name, low: 0, high: i32(names.size - 1), notation: :choice(names) }
 }

@@ -35,3 +35,26 @@ expect mistake(ping + "0x1 | PONG | any | retired |") == (2, :repeated_opcode)
 expect mistake(ping + "0x2 | PING | any | |") == (2, :repeated_name)
 
 test "the built-in dictionary loads" { expect builtin().find(1)?.name == "OBC_PING" }
+
+test "indented lines are the parameters, in order" {
+  loaded = parse(ping + "  count int -5..5\n\tgain decimal 0.25..1.50 V per m\n  side choice a b\n")
+  expect loaded.entries[0].parameters == [
+    Parameter { name: "count", low: -5, high: 5, notation: :number(0, "") },
+    Parameter { name: "gain", low: 25, high: 150, notation: :number(2, "V per m") },
+    Parameter { name: "side", low: 0, high: 1, notation: :choice(["a", "b"]) },
+  ]
+}
+
+expect mistake("  n int 0..1") == (1, :no_heading)
+expect mistake(ping + each("  n", "  n int", "  n choice", "  n real 0..1")) == (2, :bad_parameter)
+expect mistake(ping + "  n int " + each("5", "2..1", "0..", "0..2147483648")) == (2, :bad_range)
+
+expect mistake(ping + "  n " + each("int 0.0..1.0", "decimal 0..1", "decimal 0.1..1"))
+  == (2, :bad_places)
+
+expect mistake(ping + "  n choice on off ON") == (2, :repeated_choice)
+expect mistake(ping + "  n int 0..1\n  n choice a") == (3, :repeated_parameter)
+
+test "no line makes the reader panic" (line: Text) {
+  _ = mistake(each("", ping, ping + "  n decimal ", ping + "  n choice ") + line)
+}

@@ -1,0 +1,47 @@
+// A command's typed parameters, and how their values are typed and shown.
+pub module
+
+import decimal
+
+// Every value is a whole number, as it is in a frame. A decimal counts its last place, so 1.5 with
+// two places is 150, and a choice is its position among the choices.
+pub data Parameter { name: Text, low: i32, high: i32, notation: Notation }
+
+pub type Notation = number(places: decimal.Places, unit: Text) | choice(names: List<Text>)
+
+pub fn Parameter.allows(self, value: i32) -> Bool { @low <= value <= @high }
+
+// Returns the value that the operator typed, which may be out of range. A number with too many
+// places is none, because rounding it would send something that the operator didn't ask for.
+pub fn Parameter.read(self, typed: Str) -> i32? {
+  match @notation {
+    :number(places, _) => read_number(typed.trim(), places)
+    :choice(names) => i32.of(try names.find_where(name => name.equals_no_case_ascii(typed.trim())))
+  }
+}
+
+internal fn read_number(text: Str, places: decimal.Places) -> i32? {
+  i32.of(try decimal.read(text, places))
+}
+
+// Returns the value as the operator would type it.
+pub fn Parameter.write(self, value: i32) -> Text {
+  match @notation {
+    :number(places, _) => decimal.text(value, places)
+    :choice(names) => if names.get(value) is some(name) { name } else { "#{value}" }
+  }
+}
+
+// Returns the value with its unit, as in "1.5 s".
+pub fn Parameter.show(self, value: i32) -> Text {
+  if @notation is :number(_, unit) and not unit.is_empty() { return "{@write(value)} {unit}" }
+  @write(value)
+}
+
+// Says what's allowed, as in "0.1 to 30.0 s" or "off/on".
+pub fn Parameter.range_text(self) -> Text {
+  match @notation {
+    :number(_, _) => "{@write(@low)} to {@show(@high)}"
+    :choice(names) => names.join("/")
+  }
+}
