@@ -6,9 +6,8 @@ import io
 import screen_io { ScreenIo }
 import terminal
 import extra/term_ui as ui
-import ./dictionary/dictionary { Dictionary }
 import ./dictionary/file as dictionary_file
-import ./screen/view
+import ./screen/view { App }
 
 // Sends commands to a simulated spacecraft.
 data Options is cli.Cli {}
@@ -17,9 +16,9 @@ data Options is cli.Cli {}
 const time_to_stop = 5s
 
 // Takes over the terminal, runs the view until it ends, and then puts the terminal back.
-fn run_on_screen(dictionary: Dictionary) -> ui.Ending {
+fn run_on_screen(edit app: App) -> ui.Ending {
   (ending, received) = terminal.full_screen(time_to_stop, screen => with ScreenIo = screen.io() {
-    ui.run_without_undo((edit provider) => with ui.View = edit provider { view.show(dictionary) })
+    ui.run_without_undo((edit provider) => with ui.View = edit provider { view.show(edit app) })
   })
 
   // If a signal stopped the program, it exits by that signal once main has returned.
@@ -29,7 +28,8 @@ fn run_on_screen(dictionary: Dictionary) -> ui.Ending {
 
 fn main() -> u8 {
   _ = cli.read<Options>("console") catch e { return cli.report(e) }
-  ending = run_on_screen(dictionary_file.builtin()) catch e {
+  var app = App.new(dictionary_file.builtin())
+  ending = run_on_screen(edit app) catch e {
     return io.report(1, "console: can't use the terminal: {e}")
   }
 
