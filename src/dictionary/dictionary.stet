@@ -5,6 +5,10 @@ import ./parameter { Parameter }
 
 pub type Mode = safe | detumble | nominal | science | maneuver
 
+// A frame counts its values in one byte.
+pub const max_parameters = 255
+pub type Parameters = List<Parameter> where it.size <= max_parameters
+
 pub data Entry {
   opcode: u16,
   name: Text,
@@ -13,7 +17,7 @@ pub data Entry {
   modes: List<Mode>,
   is_hazardous: Bool = false,
   is_retired: Bool = false,
-  parameters: List<Parameter> = [],
+  parameters: Parameters = [],
 }
 
 pub type Dictionary {

@@ -2,25 +2,26 @@
 pub module
 
 import decimal
-import ./dictionary { Dictionary, Entry, Mode }
+import ./dictionary { Dictionary, Entry, Mode, max_parameters }
 import ./parameter { Parameter, read_number }
 
 pub data BadLine { number: Int, problem: Problem }
 
-pub table Problem    | message: Str {
-  bad_heading        | "expected OPCODE | NAME | MODES | FLAGS | SUMMARY"
-  bad_opcode         | "an opcode is a number from 0x0000 to 0xFFFF"
-  bad_name           | "a command's name is made of capital letters, digits and underscores"
-  bad_modes          | "expected any, or some of safe, detumble, nominal, science and maneuver"
-  bad_flag           | "the only flags are hazardous and retired"
-  repeated_opcode    | "an earlier command has this opcode"
-  repeated_name      | "an earlier command has this name"
-  no_heading         | "an indented line needs a command above it"
-  bad_parameter      | "expected a name, and then int RANGE, decimal RANGE or choice NAMES"
-  bad_range          | "expected LOW..HIGH, with LOW no higher than HIGH and both within 32 bits"
-  bad_places         | "an int has no decimal places, and a decimal's bounds have the same number"
-  repeated_choice    | "two choices have the same name"
-  repeated_parameter | "the command already has a parameter with this name"
+pub table Problem     | message: Str {
+  bad_heading         | "expected OPCODE | NAME | MODES | FLAGS | SUMMARY"
+  bad_opcode          | "an opcode is a number from 0x0000 to 0xFFFF"
+  bad_name            | "a command's name is made of capital letters, digits and underscores"
+  bad_modes           | "expected any, or some of safe, detumble, nominal, science and maneuver"
+  bad_flag            | "the only flags are hazardous and retired"
+  repeated_opcode     | "an earlier command has this opcode"
+  repeated_name       | "an earlier command has this name"
+  no_heading          | "an indented line needs a command above it"
+  bad_parameter       | "expected a name, and then int RANGE, decimal RANGE or choice NAMES"
+  bad_range           | "expected LOW..HIGH, with LOW no higher than HIGH and both within 32 bits"
+  bad_places          | "an int has no decimal places, and a decimal's bounds have the same number"
+  repeated_choice     | "two choices have the same name"
+  repeated_parameter  | "the command already has a parameter with this name"
+  too_many_parameters | "a frame has room for only 255 parameters"
 }
 
 const builtin_text: Str = embed "commands.txt"
@@ -103,6 +104,7 @@ fn parse_detail(edit entry: Entry, words: [Str]) {
   }
 
   if entry.parameters.any(other => other.name == parameter.name) { fail Problem.repeated_parameter }
+  if entry.parameters.size == max_parameters { fail Problem.too_many_parameters }
   entry.parameters.push(parameter)
 }
 

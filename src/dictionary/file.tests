@@ -58,3 +58,9 @@ expect mistake(ping + "  n int 0..1\n  n choice a") == (3, :repeated_parameter)
 test "no line makes the reader panic" (line: Text) {
   _ = mistake(each("", ping, ping + "  n decimal ", ping + "  n choice ") + line)
 }
+
+test "a command has no more parameters than a frame can carry" {
+  fullest = ping + List.filled_by(255, n => "  p{n} int 0..1\n").join("")
+  expect mistake(fullest) is none
+  expect mistake(fullest + "  extra int 0..1") == (257, :too_many_parameters)
+}
