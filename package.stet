@@ -8,3 +8,4 @@ folder src/screen trusted
 // All that this program may access.
 limits src/main.stet
   may run nothing
+  only src/uplink/gate may use src/uplink/frame.encode
