@@ -16,7 +16,25 @@ pub type Refusal =
   | wrong_count
   | out_of_range(parameter: Size)
   | wrong_mode(Mode)
+  | not_hazardous
   | not_armed
+  | window_closed
+  | values_differ
+
+pub const window = 10s
+
+// Times are counted from the start of the session, on a clock that never goes back.
+pub data Arming { command: Command, time: Duration }
+
+// Returns none once the window has closed.
+pub fn Arming.time_left(self, now: Duration) -> Duration? {
+  age = now - @time
+  if 0s <= age < window { window - age } else { none }
+}
+
+// An arming stays here after its window has closed, so that a late execution can be told why it's
+// refused.
+pub type Gate { pub readonly armed: Arming? = none }
 
 // The command is in use, every value is in its range, and it's legal in this mode.
 pub spec fn is_legal(entry: Entry, command: Command, mode: Mode) -> Bool {
@@ -29,17 +47,58 @@ pub spec fn is_legal(entry: Entry, command: Command, mode: Mode) -> Bool {
     }
 }
 
-// Returns the command, ready to uplink, or fails with the reason that it can't go out.
-pub fn clear(dictionary: Dictionary, command: Command, mode: Mode) -> Cleared<Command> {
+// This very command was armed, less than 10 seconds before `now`.
+pub spec fn is_armed(armed: Arming?, command: Command, now: Duration) -> Bool {
+  armed is some(arming) and arming.command == command and 0s <= now - arming.time < 10s
+}
+
+pub fn Gate.new() -> Gate { Gate {} }
+
+// Arms a hazardous command, in place of any other. If it's refused, nothing is left armed.
+pub fn Gate.arm(edit self, dictionary: Dictionary, command: Command, mode: Mode, now: Duration) {
   claim succeeds
-    == any entry in dictionary.entries { is_legal(entry, command, mode) and not entry.is_hazardous }
+    == any entry in dictionary.entries { is_legal(entry, command, mode) and entry.is_hazardous }
 
-  claim if succeeds { contents(result) == command }
+  claim if succeeds { @armed == Arming { command, time: now } } else { @armed is none }
 
+  @armed = none
   entry = dictionary.find(command.opcode) else fail Refusal.unknown_command
   check_legal(entry, command, mode)
-  if entry.is_hazardous { fail Refusal.not_armed }
+  if not entry.is_hazardous { fail Refusal.not_hazardous }
+  @armed = Arming { command, time: now }
+}
+
+pub fn Gate.disarm(edit self) { @armed = none }
+
+// Returns the command, ready to uplink, or fails with the reason that it can't go out. Either way,
+// nothing is left armed. An armed command is checked afresh, since the mode may have changed.
+pub fn Gate.clear(
+  edit self,
+  dictionary: Dictionary,
+  command: Command,
+  mode: Mode,
+  now: Duration,
+) -> Cleared<Command> {
+  claim succeeds == any entry in dictionary.entries {
+    is_legal(entry, command, mode)
+      and (not entry.is_hazardous or is_armed(old @armed, command, now))
+  }
+
+  claim if succeeds { contents(result) == command }
+  claim @armed is none
+
+  armed = @armed.take()
+  entry = dictionary.find(command.opcode) else fail Refusal.unknown_command
+  check_legal(entry, command, mode)
+  if entry.is_hazardous { check_armed(armed, command, now) }
   Cleared(copy command)
+}
+
+fn check_armed(armed: Arming?, command: Command, now: Duration) {
+  arming = armed else fail Refusal.not_armed
+  if arming.command.opcode != command.opcode { fail Refusal.not_armed }
+  if arming.time_left(now) is none { fail Refusal.window_closed }
+  if arming.command.values != command.values { fail Refusal.values_differ }
 }
 
 fn check_legal(entry: Entry, command: Command, mode: Mode) {
@@ -58,4 +117,29 @@ pub fn to_frame(take cleared: Cleared<Command>, sequence: u16) -> List<u8> {
   claim frame.spells(result, Frame { sequence, command: contents(cleared) })
 
   frame.encode(Frame { sequence, command: contents(cleared) })
+}
+
+// The harm that arming is there to prevent: whatever was armed before, a hazardous command can't go
+// out straight after anything but its own arming. That includes itself, so it can't fire twice.
+pub fn nothing_fires_unasked(
+  take gate: Gate,
+  dictionary: Dictionary,
+  other: Command,
+  hazard: Command,
+  modes: (Mode, Mode),
+  times: (Duration, Duration),
+  arms_other: Bool,
+) -> Bool {
+  require dictionary.find(hazard.opcode)?.is_hazardous == true
+  require not (arms_other and other == hazard)
+  claim result
+
+  if arms_other {
+    gate.arm(dictionary, other, modes.0, times.0) catch _ {}
+  } else {
+    { _ = gate.clear(dictionary, other, modes.0, times.0) } catch _ {}
+  }
+
+  _ = gate.clear(dictionary, hazard, modes.1, times.1) catch _ { return true }
+  false
 }
