@@ -3,6 +3,7 @@ stet 55 sha384:26ddffcae810c9e652173bd82c143449b901fbec22662ef3d37be99e9c436ea6b
 // The layers. Each can import only its own files and other layers, and never in a cycle.
 folder src/dictionary trusted
 folder src/uplink trusted
+folder src/craft trusted
 folder src/screen trusted
 
 // All that this program may access.
