@@ -1,6 +1,7 @@
 // The commands that the spacecraft knows, and the conditions on each.
 pub module
 
+import ./effect { Effect }
 import ./parameter { Parameter }
 
 pub type Mode = safe | detumble | nominal | science | maneuver
@@ -18,6 +19,8 @@ pub data Entry {
   is_hazardous: Bool = false,
   is_retired: Bool = false,
   parameters: Parameters = [],
+  // With none, the craft only acknowledges the command.
+  effect: Effect? = none,
 }
 
 pub type Dictionary {

@@ -3,6 +3,7 @@ pub module
 
 import decimal
 import ./dictionary { Dictionary, Entry, Mode, max_parameters }
+import ./effect
 import ./parameter { Parameter, read_number }
 
 pub data BadLine { number: Int, problem: Problem }
@@ -22,6 +23,9 @@ pub table Problem     | message: Str {
   repeated_choice     | "two choices have the same name"
   repeated_parameter  | "the command already has a parameter with this name"
   too_many_parameters | "a frame has room for only 255 parameters"
+  bad_effect          | "the simulated craft has no such effect"
+  repeated_effect     | "the command already has an effect"
+  bad_burn            | "a burn needs a first parameter above it, with the unit s and no negative values"
 }
 
 const builtin_text: Str = embed "commands.txt"
@@ -96,6 +100,7 @@ fn parse_modes(text: Str) -> List<Mode> {
 // Adds what an indented line says to the entry above it.
 fn parse_detail(edit entry: Entry, words: [Str]) {
   parameter = match words {
+    ["does", ..] => return set_effect(edit entry, words[1..])
     [name, "int" | "decimal", range, ..] => {
       parse_number(name, words[1] == "int", range, words[3..].join(" "))
     }
@@ -106,6 +111,17 @@ fn parse_detail(edit entry: Entry, words: [Str]) {
   if entry.parameters.any(other => other.name == parameter.name) { fail Problem.repeated_parameter }
   if entry.parameters.size == max_parameters { fail Problem.too_many_parameters }
   entry.parameters.push(parameter)
+}
+
+fn set_effect(edit entry: Entry, words: [Str]) {
+  if entry.effect is not none { fail Problem.repeated_effect }
+  chosen = effect.parse(words) else fail Problem.bad_effect
+  if chosen is :burn {
+    duration = entry.parameters.first() else fail Problem.bad_burn
+    if duration.milliseconds(duration.low) is none { fail Problem.bad_burn }
+  }
+
+  entry.effect = chosen
 }
 
 // The bounds say how many places the number has, so 0.0..1.0 goes in tenths.

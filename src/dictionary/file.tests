@@ -64,3 +64,13 @@ test "a command has no more parameters than a frame can carry" {
   expect mistake(fullest) is none
   expect mistake(fullest + "  extra int 0..1") == (257, :too_many_parameters)
 }
+
+expect parse(ping + "  does enter science").entries[0].effect == :enter(:science)
+expect mistake(ping + "  does " + each("", "fly", "on toaster", "reboot now")) == (2, :bad_effect)
+expect mistake(ping + "  does report\n  does reboot") == (3, :repeated_effect)
+
+test "a burn needs a duration in seconds" {
+  expect mistake(ping + "  t int 1..5 s\n  does burn") is none
+  first = each("", "  t int 1..5 ms", "  t int -1..5 s", "  t choice a")
+  expect mistake(ping + first + "\n  does burn") == (3, :bad_burn)
+}

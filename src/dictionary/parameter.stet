@@ -24,6 +24,13 @@ internal fn read_number(text: Str, places: decimal.Places) -> i32? {
   i32.of(try decimal.read(text, places))
 }
 
+// Returns the value in milliseconds, rounded up, or none if this isn't a length of time in seconds.
+pub fn Parameter.milliseconds(self, value: i32) -> Int? {
+  :number(places, unit) = @notation else return none
+  if unit != "s" or value < 0 { return none }
+  (Int(value) * 1000).ceil_div(10.pow(places))
+}
+
 // Returns the value as the operator would type it.
 pub fn Parameter.write(self, value: i32) -> Text {
   match @notation {
