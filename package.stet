@@ -4,9 +4,11 @@ stet 55 sha384:26ddffcae810c9e652173bd82c143449b901fbec22662ef3d37be99e9c436ea6b
 folder src/dictionary trusted
 folder src/uplink trusted
 folder src/craft trusted
+folder src/mission trusted
 folder src/screen trusted
 
 // All that this program may access.
 limits src/main.stet
   may run nothing
   only src/uplink/gate may use src/uplink/frame.encode
+  only src/mission/mission may use src/craft/craft.Craft.receive

@@ -23,6 +23,8 @@ pub data Entry {
   effect: Effect? = none,
 }
 
+pub fn Entry.modes_text(self) -> Text { @modes.map(mode => mode.name).join("/") }
+
 pub type Dictionary {
   pub readonly entries: List<Entry> = [],
   position_by_opcode: Map<u16, Size> = Map(),

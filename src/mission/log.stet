@@ -1,0 +1,38 @@
+// What happened in a session, and how it's worded.
+pub module
+
+import codec
+import /src/craft/craft { Outcome }
+
+pub data Record { time: Duration, event: Event }
+
+// The craft's answer to one frame.
+pub data Reply { sequence: u16, name: Text, outcome: Outcome }
+
+// Each `command` is a name followed by its values.
+pub type Event =
+  | sent(sequence: u16, command: Text, bytes: List<u8>)
+  | refused(command: Text, reason: Text)
+  | replied(Reply)
+  | fell_back(time: Duration)
+
+pub fn Record.line(self) -> Text { "{clock_text(@time)} {@event.line()}" }
+
+pub fn Event.line(self) -> Text {
+  match self {
+    :sent(sequence, command, bytes) => "SENT #{sequence} {command} [{codec.hex(bytes)}]"
+    :refused(command, reason) => "REFUSED {command}: {reason}"
+    :replied(reply) => match reply.outcome {
+      :done(what) => "DONE #{reply.sequence} {reply.name}: {what}"
+      :failed(why) => "FAILED #{reply.sequence} {reply.name}: {why}"
+    }
+    :fell_back(time) =>
+      "ALERT the battery ran low at {clock_text(time)}, so the craft is in safe mode"
+  }
+}
+
+// Returns a time since the start of the session, as in T+0:05:09.
+pub fn clock_text(time: Duration) -> Text {
+  seconds = time.seconds()
+  "T+{seconds / 3600}:{(seconds / 60 % 60).zero_pad(2)}:{(seconds % 60).zero_pad(2)}"
+}

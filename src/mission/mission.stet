@@ -1,0 +1,87 @@
+// One rehearsal. It takes the operator's orders through the gate to the craft, and logs what
+// happens. The caller says what time it is, counting from the start.
+pub module
+
+import /src/craft/craft { Craft }
+import /src/dictionary/dictionary { Dictionary }
+import /src/uplink/frame { Command }
+import /src/uplink/gate { Cleared, Gate, Refusal }
+import ./log { Event, Record, Reply }
+import ./order { Order, asks_for }
+
+pub type Mission {
+  pub readonly dictionary: Dictionary,
+  pub readonly now: Duration = 0s,
+  pub readonly craft: Craft = Craft.new(),
+  pub readonly log: List<Record> = [],
+  pub readonly replies: List<Reply> = [],
+  gate: Gate = Gate.new(),
+  next_sequence: u16 = 1,
+}
+  // The log only grows.
+  claim every method {
+    @log.size >= old @log.size and @log[..old @log.size] == old @log
+  }
+
+pub fn Mission.new(take dictionary: Dictionary) -> Mission { Mission { dictionary } }
+
+pub fn Mission.advance(edit self, now: Duration) {
+  @now = now
+  if @craft.advance(now) is some(time) { @record(:fell_back(time)) }
+}
+
+// Sends the order or refuses it. The last record in the log says how it ended.
+pub fn Mission.send(edit self, order: Order, now: Duration) {
+  // What the craft receives is what the operator asked for, and is legal in the mode that the craft
+  // is in by now. If it's hazardous, it was armed.
+  claim before Craft.receive(receiver, _, bytes) {
+    frame.decode(bytes) returns received
+      and asks_for(order, received.command)
+      and receiver.second >= now.seconds()
+      and any entry in old @dictionary.entries {
+        gate.is_legal(entry, received.command, receiver.mode)
+          and (not entry.is_hazardous or gate.is_armed(old @gate.armed, received.command, now))
+      }
+  }
+
+  claim Craft.receive.calls.size <= 1
+  claim @gate.armed is none
+
+  // The log has the very bytes that were sent, or else a refusal.
+  claim after Craft.receive(_, _, bytes) returned _ {
+    @log.size >= old @log.size + 2
+      and @log[@log.size - 2].event is :sent(_, _, logged)
+      and logged == bytes
+  }
+
+  claim if Craft.receive never called {
+    @log.size > old @log.size and @log[@log.size - 1].event is :refused(_, _)
+  }
+
+  @advance(now)
+  cleared = @gate.clear(@dictionary, order.command(), @craft.mode, now) catch refusal {
+    return @refuse(order, refusal)
+  }
+
+  @uplink(order, take cleared)
+}
+
+fn Mission.uplink(edit self, order: Order, take cleared: Cleared<Command>) {
+  sequence = @next_sequence
+  @next_sequence = sequence +% 1
+
+  bytes = gate.to_frame(take cleared, sequence)
+  @record(:sent(sequence, order.summary(), bytes))
+
+  reply = Reply { sequence, name: order.entry.name, outcome: @craft.receive(@dictionary, bytes) }
+  @replies.push(reply)
+  @record(:replied(reply))
+}
+
+fn Mission.refuse(edit self, order: Order, refusal: Refusal) {
+  // An order that can't be read never reaches the gate, but it's still another command.
+  @gate.disarm()
+  @record(:refused(order.summary(), order.explain(refusal)))
+}
+
+fn Mission.record(edit self, take event: Event) { @log.push(Record { time: @now, event }) }

@@ -1,0 +1,66 @@
+// A command as the operator has typed it, before anything is checked.
+pub module
+
+import json
+import /src/dictionary/dictionary { Entry }
+import /src/dictionary/parameter { Parameter }
+import /src/uplink/frame { Command }
+import /src/uplink/gate { Refusal }
+
+// `typed` has the text of each parameter.
+pub data Order { entry: Entry, typed: List<Text> } where typed.size == entry.parameters.size
+
+pub fn Order.blank(take entry: Entry) -> Order {
+  Order { typed: List.filled(entry.parameters.size, Text()), entry }
+}
+
+// The command is the one that the operator picked, with the values that they typed.
+pub spec fn asks_for(order: Order, command: Command) -> Bool {
+  command.opcode == order.entry.opcode
+    and command.values.size == order.typed.size
+    and every at, value in command.values {
+      order.entry.parameters[at].read(order.typed[at]) == value
+    }
+}
+
+// Text that isn't a value at all is refused as one that's out of range is.
+pub fn Order.command(self) -> Command {
+  claim if succeeds { asks_for(self, result) }
+
+  var values = List<i32>()
+  for at, parameter in @entry.parameters {
+    values.push(parameter.read(@typed[at]) else fail Refusal.out_of_range(at))
+  }
+
+  Command { opcode: @entry.opcode, values }
+}
+
+// Returns the name and the values, as in "PROP_FIRE_THRUSTER duration=1.5 nozzle=aft".
+pub fn Order.summary(self) -> Text {
+  var text = copy @entry.name
+  for at, parameter in @entry.parameters {
+    text.add(" {parameter.name}={value_text(parameter, @typed[at])}")
+  }
+
+  text
+}
+
+// What can't be read is quoted and escaped, so that it can't pass for a value or break a log's
+// line.
+fn value_text(parameter: Parameter, typed: Str) -> Text {
+  if parameter.read(typed) is some(value) { parameter.write(value) } else { json.quote(typed) }
+}
+
+pub fn Order.explain(self, refusal: Refusal) -> Text {
+  match refusal {
+    :unknown_command => "it isn't in the dictionary"
+    :retired => "it's retired"
+    :wrong_count => "it has the wrong number of values"
+    :out_of_range(at) => "{@entry.parameters[at].name} must be {@entry.parameters[at].range_text()}"
+    :wrong_mode(mode) => "not allowed in {mode.name} mode, only in {@entry.modes_text()}"
+    :not_hazardous => "it isn't hazardous, so it needs no arming"
+    :not_armed => "it's hazardous, and isn't armed"
+    :window_closed => "the {gate.window} arming window has closed"
+    :values_differ => "it was armed with different values"
+  }
+}
