@@ -13,8 +13,18 @@ pub data Reply { sequence: u16, name: Text, outcome: Outcome }
 pub type Event =
   | sent(sequence: u16, command: Text, bytes: List<u8>)
   | refused(command: Text, reason: Text)
+  | armed(command: Text)
+  | disarmed(command: Text, cause: Cause)
   | replied(Reply)
   | fell_back(time: Duration)
+
+// Why an arming ended without its command going out.
+pub table Cause | message: Str {
+  expired       | "the window closed"
+  other_command | "another command came in between"
+  refusal       | "its execution was refused"
+  operator      | "the operator disarmed it"
+}
 
 pub fn Record.line(self) -> Text { "{clock_text(@time)} {@event.line()}" }
 
@@ -22,6 +32,8 @@ pub fn Event.line(self) -> Text {
   match self {
     :sent(sequence, command, bytes) => "SENT #{sequence} {command} [{codec.hex(bytes)}]"
     :refused(command, reason) => "REFUSED {command}: {reason}"
+    :armed(command) => "ARMED {command}"
+    :disarmed(command, cause) => "DISARMED {command}: {cause.message}"
     :replied(reply) => match reply.outcome {
       :done(what) => "DONE #{reply.sequence} {reply.name}: {what}"
       :failed(why) => "FAILED #{reply.sequence} {reply.name}: {why}"

@@ -6,7 +6,7 @@ import /src/craft/craft { Craft }
 import /src/dictionary/dictionary { Dictionary }
 import /src/uplink/frame { Command }
 import /src/uplink/gate { Cleared, Gate, Refusal }
-import ./log { Event, Record, Reply }
+import ./log { Cause, Event, Record, Reply }
 import ./order { Order, asks_for }
 
 pub type Mission {
@@ -16,6 +16,8 @@ pub type Mission {
   pub readonly log: List<Record> = [],
   pub readonly replies: List<Reply> = [],
   gate: Gate = Gate.new(),
+  // The summary of the armed order, until its arming ends.
+  armed_summary: Text? = none,
   next_sequence: u16 = 1,
 }
   // The log only grows.
@@ -26,8 +28,44 @@ pub type Mission {
 pub fn Mission.new(take dictionary: Dictionary) -> Mission { Mission { dictionary } }
 
 pub fn Mission.advance(edit self, now: Duration) {
+  claim @gate.armed == old @gate.armed
+
   @now = now
   if @craft.advance(now) is some(time) { @record(:fell_back(time)) }
+  if @countdown() is none { @end_arming(:expired) }
+}
+
+// Returns what's armed, and how long is left to execute it.
+pub fn Mission.countdown(self) -> (Text, Duration)? {
+  (try @armed_summary, try (try @gate.armed).time_left(@now))
+}
+
+// Arms the order or refuses it. The last record in the log says which.
+pub fn Mission.arm(edit self, order: Order, now: Duration) {
+  claim Craft.receive never called
+  claim @log.size > old @log.size
+  claim if @gate.armed is some(arming) {
+    asks_for(order, arming.command) and arming.time == now
+  } else {
+    @log[@log.size - 1].event is :refused(_, _)
+  }
+
+  @advance(now)
+  @end_arming(:other_command)
+  @gate.arm(@dictionary, order.command(), @craft.mode, now) catch refusal {
+    return @refuse(order, refusal)
+  }
+
+  @armed_summary = order.summary()
+  @record(:armed(order.summary()))
+}
+
+pub fn Mission.disarm(edit self, now: Duration) {
+  claim @gate.armed is none
+
+  @advance(now)
+  @gate.disarm()
+  @end_arming(:operator)
 }
 
 // Sends the order or refuses it. The last record in the log says how it ended.
@@ -59,10 +97,13 @@ pub fn Mission.send(edit self, order: Order, now: Duration) {
   }
 
   @advance(now)
+  if @armed_summary != order.summary() { @end_arming(:other_command) }
   cleared = @gate.clear(@dictionary, order.command(), @craft.mode, now) catch refusal {
+    @end_arming(:refusal)
     return @refuse(order, refusal)
   }
 
+  @armed_summary = none
   @uplink(order, take cleared)
 }
 
@@ -82,6 +123,11 @@ fn Mission.refuse(edit self, order: Order, refusal: Refusal) {
   // An order that can't be read never reaches the gate, but it's still another command.
   @gate.disarm()
   @record(:refused(order.summary(), order.explain(refusal)))
+}
+
+// This only tells the log and the screen. It's the gate that decides what's armed.
+fn Mission.end_arming(edit self, cause: Cause) {
+  if @armed_summary.take() is some(summary) { @record(:disarmed(summary, cause)) }
 }
 
 fn Mission.record(edit self, take event: Event) { @log.push(Record { time: @now, event }) }
