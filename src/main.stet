@@ -17,8 +17,17 @@ const time_to_stop = 5s
 
 // Takes over the terminal, runs the view until it ends, and then puts the terminal back.
 fn run_on_screen(edit app: App) -> ui.Ending {
+  // A change to the computer's clock mustn't stretch an arming's window.
+  start = Clock.monotonic()
+
+  // Without Alt, a letter that's typed straight after Esc is still a letter. Without the mouse, the
+  // terminal can select text from the log.
+  options = ui.Options { uses_alt: false, uses_mouse: false }
   (ending, received) = terminal.full_screen(time_to_stop, screen => with ScreenIo = screen.io() {
-    ui.run_without_undo((edit provider) => with ui.View = edit provider { view.show(edit app) })
+    // Undoing an event after a panic would bring back an arming that had been used.
+    ui.run_without_undo(options, (edit provider) => with ui.View = edit provider {
+      view.show(edit app, Clock.monotonic() - start)
+    })
   })
 
   // If a signal stopped the program, it exits by that signal once main has returned.

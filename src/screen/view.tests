@@ -1,23 +1,44 @@
 import extra/tui
 import /src/dictionary/file
 
+const up = "\x1b[A"
 const down = "\x1b[B"
+const escape = "\x1b"
+const ctrl_d = "\x04"
+const ctrl_u = "\x15"
+const ctrl_x = "\x18"
 
 // The app on a screen of 80 by 24, with no terminal.
-type Operator { app: App, session: ui.Session }
+type Operator { app: App, session: ui.Session, now: Duration = 0s }
 
 fn Operator.new() -> Operator {
   Operator { app: App.new(file.builtin()), session: ui.Session.new((80, 24)) }
 }
 
 fn Operator.render(edit self) -> tui.Frame {
-  @session.render((edit provider) => with ui.View = edit provider { show(edit @app) })
+  @session.render((edit provider) => with ui.View = edit provider { show(edit @app, @now) })
 }
 
 // Types the keys, and returns the text on the screen.
 fn Operator.press(edit self, keys: Str) -> Text {
   @session.send_keys(keys, uses_alt: false)
   @render().text()
+}
+
+fn Operator.wait(edit self, time: Duration) -> Text {
+  @now += time
+  @session.advance(time)
+  @render().text()
+}
+
+// Returns the names of the commands that have reached the craft.
+fn Operator.sent(self) -> List<Text> { @app.mission.replies.map(reply => reply.name) }
+
+// Returns an operator whose craft is in maneuver mode, and who has just armed a burn.
+fn with_burn_armed() -> Operator {
+  var operator = Operator.new()
+  _ = operator.press("mode_nominal\r\r{escape}mode_maneuver\r\r{escape}fire\r1.5\raft\r")
+  operator
 }
 
 test "typing narrows the list" {
@@ -41,4 +62,55 @@ test "the arrows move the selection, and typing moves it back to the best match"
 test "a retired command can't be found" {
   var operator = Operator.new()
   expect operator.press("mode_ground_test").contains("No command matches.")
+}
+
+test "Enter does nothing when nothing matches" {
+  var operator = Operator.new()
+  expect operator.press("qqq\r\r").contains("No command matches.") and operator.sent().is_empty()
+}
+
+test "a command is chosen, and then sent" {
+  var operator = Operator.new()
+  expect operator.press("obc_ping\r").contains("No parameters") and operator.sent().is_empty()
+  expect operator.press("\r").contains("DONE #1 OBC_PING: acknowledged")
+  expect operator.press(escape).contains("Type part of a name")
+}
+
+test "a refusal is shown in the form, where the value can be put right" {
+  var operator = Operator.new()
+  _ = operator.press("mode_nominal\r\r{escape}mode_science\r\r{escape}cam_capture\r")
+  expect operator.press("501{down}red\r").contains("REFUSED: exposure must be 0.05 to 500.00 ms")
+  expect not operator.press("{up}{ctrl_u}50").contains("REFUSED: ")
+  _ = operator.press("\r\r")
+  expect operator.sent().last() == "CAM_CAPTURE"
+}
+
+test "Enter arms, however long it's held, and Ctrl-X executes once" {
+  var operator = with_burn_armed()
+  expect operator.press("\r\r\r")
+    .contains("ARMED 10.0 s  PROP_FIRE_THRUSTER duration=1.5 nozzle=aft")
+  expect operator.wait(2500ms).contains("ARMED 7.5 s") and operator.sent().size == 2
+
+  expect operator.press(ctrl_x + ctrl_x).contains("Nothing is armed")
+  expect operator.sent()[2..] == ["PROP_FIRE_THRUSTER"]
+}
+
+test "the window closes" {
+  var operator = with_burn_armed()
+  expect operator.wait(10s).contains("Nothing is armed")
+  expect operator.press(ctrl_x).contains("REFUSED: the 10s arming window has closed")
+}
+
+test "a changed value, another command or Ctrl-D stops the execution" {
+  var operator = with_burn_armed()
+  keys =
+    each("{up}{ctrl_u}1.6", "{escape}obc_ping\r\r{escape}fire\r1.5\raft", ctrl_d, escape + ctrl_d)
+  expect operator.press(keys + ctrl_x).contains("Nothing is armed")
+  expect not operator.sent().has("PROP_FIRE_THRUSTER")
+}
+
+test "Ctrl-D disarms from the picker too" {
+  var operator = with_burn_armed()
+  expect operator.press(escape).contains("ARMED 10.0 s")
+  expect operator.press(ctrl_d).contains("Nothing is armed")
 }

@@ -1,0 +1,112 @@
+// The form in which the operator fills in a command's parameters, and then sends or arms it.
+import extra/term_ui as ui
+import extra/tui { Style }
+import /src/dictionary/dictionary { Entry, Mode }
+import /src/dictionary/parameter { Parameter }
+import /src/mission/log { Event }
+import /src/mission/mission { Mission }
+import /src/mission/order { Order }
+import ./styles
+
+// `verdict` is how the last attempt ended, until a value is changed.
+pub type Form { order: Order, verdict: Event? = none }
+
+pub fn Form.new(take entry: Entry) -> Form { Form { order: Order.blank(entry) } }
+
+pub fn show(edit form: Form, edit mission: Mission, now: Duration) {
+  is_hazardous = form.order.entry.is_hazardous
+  title = copy form.order.entry.name
+  ui.panel(title, width: :fill, height: :fill, () => {
+    heading(form.order.entry, mission.craft.mode)
+
+    // Arming and executing have different keys, so that a key that's held down can't do both.
+    if fields(edit form, if is_hazardous { "arm" } else { "send" }) {
+      if is_hazardous { mission.arm(form.order, now) } else { mission.send(form.order, now) }
+      form.verdict = mission.log.last()?.event
+    }
+
+    if is_hazardous and ui.is_pressed(:char('x'), mods: :ctrl, help: "execute") {
+      mission.send(form.order, now)
+      form.verdict = mission.log.last()?.event
+    }
+
+    if form.verdict is some(event) { verdict(event) }
+  })
+}
+
+fn heading(entry: Entry, mode: Mode) {
+  ui.text(entry.summary)
+  ui.text(
+    "Modes: {entry.modes_text()}",
+    style: if entry.modes.has(mode) { styles.muted } else { styles.caution },
+  )
+
+  if entry.is_hazardous {
+    ui.label("Hazardous: Enter arms, then Ctrl-X executes", style: styles.bad)
+  }
+}
+
+// Returns true when Enter is pressed in the last field. In any other, it goes on to the next.
+fn fields(edit form: Form, action: Str) -> Bool {
+  count = form.order.typed.size
+  if count == 0 {
+    ui.label("No parameters", style: styles.muted)
+    ui.spacer()
+    return ui.is_pressed(:enter, help: action)
+  }
+
+  name_width = form.order.entry.parameters.map(each_one => each_one.name.char_count()).max() else 0
+  var is_submitted = false
+  ui.scroll("fields", takes_focus: false, () => {
+    for at in 0..count {
+      var typed = copy form.order.typed[at]
+      is_entered = field(form.order.entry.parameters[at], at, name_width, edit typed)
+      if typed != form.order.typed[at] { (form.order.typed[at], form.verdict) = (typed, none) }
+      if is_entered and at == count - 1 { is_submitted = true }
+      if not ui.has_focus(field_name(at)) { continue }
+
+      if at < count - 1 and (is_entered or ui.is_pressed(:down)) { ui.focus(field_name(at + 1)) }
+      if at > 0 and ui.is_pressed(:up) { ui.focus(field_name(at - 1)) }
+    }
+  })
+
+  // The fields take Enter themselves, so this only lists it in the help.
+  _ = ui.is_pressed(:enter, help: if ui.has_focus(field_name(count - 1)) { action } else { "next" })
+  is_submitted
+}
+
+fn field_name(at: Int) -> Text { "field {at}" }
+
+fn field(parameter: Parameter, at: Int, name_width: Size, edit typed: Text) -> Bool {
+  is_wrong =
+    not typed.is_empty() and not (parameter.read(typed) is some(value) and parameter.allows(value))
+  has_focus = ui.has_focus(field_name(at))
+  var is_entered = false
+  ui.row(gap: 1, () => {
+    ui.label(
+      parameter.name,
+      style: if has_focus { styles.accent } else { Style {} },
+      width: :fixed(name_width),
+    )
+    ui.row(width: :fixed(11), style: Style { underline: true }, () => {
+      is_entered = ui.text_input(field_name(at), edit typed)
+    })
+
+    ui.text(
+      parameter.range_text(),
+      style: if is_wrong { styles.bad } else { styles.muted },
+      width: :fill,
+    )
+  })
+
+  is_entered
+}
+
+// An arming has a banner of its own, which goes away when it ends.
+fn verdict(event: Event) {
+  if event is :refused(_, reason) {
+    ui.text("REFUSED: {reason}", style: styles.of_event(event))
+  } else if event is :replied(_) {
+    ui.text(event.line(), style: styles.of_event(event))
+  }
+}
