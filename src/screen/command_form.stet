@@ -20,18 +20,25 @@ pub fn show(edit form: Form, edit mission: Mission, now: Duration) {
     heading(form.order.entry, mission.craft.mode)
 
     // Arming and executing have different keys, so that a key that's held down can't do both.
-    if fields(edit form, if is_hazardous { "arm" } else { "send" }) {
+    if fields(edit form) {
       if is_hazardous { mission.arm(form.order, now) } else { mission.send(form.order, now) }
       form.verdict = mission.log.last()?.event
     }
 
-    if is_hazardous and ui.is_pressed(:char('x'), mods: :ctrl, help: "execute") {
+    if is_hazardous and ui.is_pressed(:char('x'), mods: :ctrl) {
       mission.send(form.order, now)
       form.verdict = mission.log.last()?.event
     }
 
     if form.verdict is some(event) { verdict(event) }
   })
+}
+
+pub fn Form.key_help(self) -> Text {
+  is_in_last_field = @order.typed.is_empty() or ui.has_focus(field_name(@order.typed.size - 1))
+  action = if @order.entry.is_hazardous { "arm" } else { "send" }
+  enter = "Enter {if is_in_last_field { action } else { "next" }}"
+  if @order.entry.is_hazardous { "{enter}  Ctrl-X execute  Esc back" } else { "{enter}  Esc back" }
 }
 
 fn heading(entry: Entry, mode: Mode) {
@@ -47,12 +54,12 @@ fn heading(entry: Entry, mode: Mode) {
 }
 
 // Returns true when Enter is pressed in the last field. In any other, it goes on to the next.
-fn fields(edit form: Form, action: Str) -> Bool {
+fn fields(edit form: Form) -> Bool {
   count = form.order.typed.size
   if count == 0 {
     ui.label("No parameters", style: styles.muted)
     ui.spacer()
-    return ui.is_pressed(:enter, help: action)
+    return ui.is_pressed(:enter)
   }
 
   name_width = form.order.entry.parameters.map(each_one => each_one.name.char_count()).max() else 0
@@ -70,8 +77,6 @@ fn fields(edit form: Form, action: Str) -> Bool {
     }
   })
 
-  // The fields take Enter themselves, so this only lists it in the help.
-  _ = ui.is_pressed(:enter, help: if ui.has_focus(field_name(count - 1)) { action } else { "next" })
   is_submitted
 }
 

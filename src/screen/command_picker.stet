@@ -35,9 +35,6 @@ pub fn show(edit search: Search, mission: Mission) -> Entry? {
     }
 
     ui.label(summary, style: styles.muted)
-
-    // The search field takes Enter itself, so this only lists it in the help.
-    _ = ui.is_pressed(:enter, help: "choose")
   })
 
   if not is_entered { return none }

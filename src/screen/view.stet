@@ -7,6 +7,7 @@ import /src/mission/mission { Mission }
 import ./command_form { Form }
 import ./command_picker { Search }
 import ./styles
+import ./telemetry
 
 // The countdown shows tenths of a second.
 const tick = 100ms
@@ -23,16 +24,32 @@ pub fn App.new(take dictionary: Dictionary) -> App {
 pub fn show(edit app: App, now: Duration) {
   if ui.every("tick", tick) { app.mission.advance(now) }
 
-  command_panel(edit app, now)
+  ui.row(height: :weighted(6), () => {
+    command_panel(edit app, now)
+    telemetry.craft_panel(app.mission.craft)
+  })
+
   arming_banner(edit app.mission, now)
-  if ui.is_pressed(:char('q'), mods: :ctrl, help: "quit") { ui.quit() }
-  ui.key_help()
+  ui.row(height: :weighted(5), () => {
+    telemetry.log_panel(app.mission.log)
+    telemetry.results_panel(app.mission.replies)
+  })
+
+  if ui.is_pressed(:char('q'), mods: :ctrl) { ui.quit() }
+  key_help(app)
+}
+
+// The library's own help would leave out Enter and the arrows, which belong to the fields.
+fn key_help(app: App) {
+  panel_keys = if app.form is some(form) { form.key_help() } else { "↑↓ select  Enter choose" }
+  disarm = if app.mission.countdown() is none { "" } else { "  Ctrl-D disarm" }
+  ui.label("{panel_keys}{disarm}  PgUp/Dn log  Ctrl-Q quit")
 }
 
 fn command_panel(edit app: App, now: Duration) {
   if edit app.form is some(form) {
     command_form.show(edit form, edit app.mission, now)
-    if ui.is_pressed(:escape, help: "back") {
+    if ui.is_pressed(:escape) {
       app.form = none
       app.search = Search.new(app.mission.dictionary)
     }
@@ -49,5 +66,5 @@ fn arming_banner(edit mission: Mission, now: Duration) {
     style: styles.alarm,
     () => ui.label(" ARMED {left.float_seconds().to_fixed(1)} s  {command}"),
   )
-  if ui.is_pressed(:char('d'), mods: :ctrl, help: "disarm") { mission.disarm(now) }
+  if ui.is_pressed(:char('d'), mods: :ctrl) { mission.disarm(now) }
 }

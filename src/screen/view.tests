@@ -114,3 +114,53 @@ test "Ctrl-D disarms from the picker too" {
   expect operator.press(escape).contains("ARMED 10.0 s")
   expect operator.press(ctrl_d).contains("Nothing is armed")
 }
+
+test "the panels follow the craft's mode, power and results" {
+  var operator = Operator.new()
+  first = operator.press("")
+  expect first.contains("Mode     SAFE") and first.contains("Battery  80%")
+
+  screen = operator.press("mode_nominal\r\r{escape}transmitter_on\r\r{escape}")
+  expect screen.contains("Mode     NOMINAL") and screen.contains("2.5 in, 6.0 out")
+  expect screen.contains("Powered  transmitter") and screen.contains("✓ transmitter on")
+
+  later = operator.wait(260s)
+  expect later.contains("Mode     SAFE") and later.contains("% LOW")
+  expect later.contains("eclipse for 100 s") and later.contains("ALERT the battery ran low")
+}
+
+test "the log follows its end, and Page Up goes back through it" {
+  var operator = Operator.new()
+  screen = operator.press("obc_ping\r" + "\r".repeat(20) + each("", escape + "a"))
+  expect screen.contains("SENT #20 ") and not screen.contains("SENT #1 ")
+  expect operator.press("\x1b[5~".repeat(20)).contains("SENT #1 ")
+  expect operator.press("\x1b[6~".repeat(20)).contains("SENT #20 ")
+}
+
+test "no keys break the screen at any size, and only Ctrl-X fires" (
+  choices: List<u8>,
+  columns: u8,
+  rows: u8,
+) {
+  var operator = with_burn_armed()
+  operator.session.resize((columns, rows))
+  _ = operator.render()
+  for choice in choices.first_items(30) {
+    events = operator.session.active_events()
+    event = events[Int(choice) % events.size]
+    fuel = operator.app.mission.craft.propellant_milligrams
+    operator.session.send_event(event)
+    _ = operator.wait(100ms)
+    expect event == :key(:char('x'), :ctrl)
+      or operator.app.mission.craft.propellant_milligrams == fuel
+  }
+}
+
+test "the help says what Enter does, and fits on the screen" {
+  var operator = with_burn_armed()
+  expect operator.press("")
+    .contains("Enter arm  Ctrl-X execute  Esc back  Ctrl-D disarm  PgUp/Dn log  Ctrl-Q quit")
+  expect operator.press(up).contains("Enter next")
+  expect operator.press(escape).contains("Enter choose")
+  expect operator.press("obc_ping\r").contains("Enter send  Esc back")
+}
