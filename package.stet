@@ -9,6 +9,8 @@ folder src/screen trusted
 
 // All that this program may access.
 limits src/main.stet
-  may run nothing
+  may read $--dictionary
+  may edit $--log, uplink.log
+  only src/main, src/log_file may use files
   only src/uplink/gate may use src/uplink/frame.encode
   only src/mission/mission may use src/craft/craft.Craft.receive

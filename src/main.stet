@@ -1,4 +1,4 @@
-// console
+// console [--dictionary FILE] [--log FILE]
 //
 // Sends commands from a dictionary to a simulated spacecraft.
 import cli
@@ -6,17 +6,48 @@ import io
 import screen_io { ScreenIo }
 import terminal
 import extra/term_ui as ui
+import ./dictionary/dictionary { Dictionary }
 import ./dictionary/file as dictionary_file
+import ./log_file { LogFile }
 import ./screen/view { App }
 
 // Sends commands to a simulated spacecraft.
-data Options is cli.Cli {}
+data Options {
+  dictionary: cli.File?,  // load this command dictionary in place of the built-in one
+  log: cli.File?,         // add the log to this file in place of uplink.log
+}
+
+Options is cli.Cli
 
 // How long the program has to finish after a signal such as SIGTERM.
 const time_to_stop = 5s
+const log_retry_interval = 1s
+
+type Failure { message: LogLine }
+
+fn load_dictionary(options: Options) -> Dictionary {
+  path = options.dictionary?.path() else return dictionary_file.builtin()
+  text = io.read_text(path) catch e { fail Failure { message: "can't read the dictionary: {e}" } }
+  dictionary_file.parse(text) catch e {
+    fail Failure { message: "line {e.number} of the dictionary: {e.problem.message}" }
+  }
+}
+
+fn open_log(options: Options) -> LogFile {
+  path: Path = options.log?.path() else "uplink.log"
+  {
+    if options.dictionary is some(file) and io.is_same_file(file.path(), path) {
+      fail Failure { message: "the log and the dictionary are the same file" }
+    }
+
+    LogFile.open(path, Clock.now())
+  } catch io.Error(e) {
+    fail Failure { message: "can't write the log: {e}" }
+  }
+}
 
 // Takes over the terminal, runs the view until it ends, and then puts the terminal back.
-fn run_on_screen(edit app: App) -> ui.Ending {
+fn run_on_screen(edit app: App, edit log: LogFile) -> ui.Ending {
   // A change to the computer's clock mustn't stretch an arming's window.
   start = Clock.monotonic()
 
@@ -27,6 +58,7 @@ fn run_on_screen(edit app: App) -> ui.Ending {
     // Undoing an event after a panic would bring back an arming that had been used.
     ui.run_without_undo(options, (edit provider) => with ui.View = edit provider {
       view.show(edit app, Clock.monotonic() - start)
+      keep_log(app, edit log)
     })
   })
 
@@ -35,13 +67,34 @@ fn run_on_screen(edit app: App) -> ui.Ending {
   ending
 }
 
-fn main() -> u8 {
-  _ = cli.read<Options>("console") catch e { return cli.report(e) }
-  var app = App.new(dictionary_file.builtin())
-  ending = run_on_screen(edit app) catch e {
-    return io.report(1, "console: can't use the terminal: {e}")
+// Saves each record before the screen shows it.
+fn keep_log(app: App, edit log: LogFile) {
+  if log.problem is none or ui.every("retry", log_retry_interval) { log.catch_up(app.mission.log) }
+  if log.problem is some(problem) { view.warn("The log isn't being saved: {problem}") }
+}
+
+fn run(options: Options) -> ui.Ending {
+  var app = App.new(load_dictionary(options)), log = open_log(options)
+  ending = run_on_screen(edit app, edit log) catch e {
+    finish_log(app, edit log)
+    fail Failure { message: "can't use the terminal: {e}" }
   }
 
+  finish_log(app, edit log)
+  ending
+}
+
+fn finish_log(app: App, edit log: LogFile) {
+  log.catch_up(app.mission.log)
+  if log.problem is some(problem) {
+    Console.print(log.unsaved(app.mission.log).trim_end())
+    fail Failure { message: "can't save the end of the log, so it's printed above: {problem}" }
+  }
+}
+
+fn main() -> u8 {
+  options = cli.read<Options>("console") catch e { return cli.report(e) }
+  ending = run(options) catch failure { return io.report(1, "console: {failure.message}") }
   match ending {
     :quit => 0
     :interrupted => 130  // as a shell reports Ctrl-C

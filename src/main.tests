@@ -1,9 +1,10 @@
 // These tests run the real main on a fake terminal. Time is simulated, so waiting takes no time.
 import sockets { FakeSignals }
-import system { FakeEnv, FakeLog, FakeStdin, FakeStdout }
+import system { FakeDisk, FakeEnv, FakeLog, FakeStdin, FakeStdout }
 import unix { FakeTerminal }
 
 with Env = FakeEnv.new(),
+  Fs, Disk, FileInfo, FileControl = FakeDisk.new(),
   Log = FakeLog.new(),
   Signals = FakeSignals.new(),
   Stdin = FakeStdin { input: [], stays_open: true },
@@ -34,4 +35,62 @@ test "the terminal is put back after SIGTERM" {
 test "it says so if there's no terminal" {
   Terminal.attached = false
   expect main() == 1 and Log.lines.any(line => line.contains("can't use the terminal"))
+}
+
+const quit = "\x11"
+
+// Returns the log file's lines, without their frames' bytes.
+fn logged(path: Path) -> List<Text> {
+  io.read_text(path).lines().map(line => copy line.cut_text(" [").0)
+}
+
+test "the log is saved, after that of an earlier session" {
+  run_as_written()
+  io.save("uplink.log", "earlier\n")
+  Stdin.after(1500ms, "obc_ping\r\r\x1bobc_reboot\r\r")
+  Stdin.after(12500ms, "\x18{quit}")
+  expect main() == 0
+
+  lines = logged("uplink.log")
+  expect lines[0] == "earlier" and lines[1].starts_with("Session started at ")
+  expect lines[2..] == [
+    "T+0:00:01 SENT #1 OBC_PING",
+    "T+0:00:01 DONE #1 OBC_PING: acknowledged",
+    "T+0:00:01 ARMED OBC_REBOOT",
+    "T+0:00:11 DISARMED OBC_REBOOT: the window closed",
+    "T+0:00:12 REFUSED OBC_REBOOT: the 10s arming window has closed",
+  ]
+}
+
+test "a team's own dictionary replaces the built-in one" {
+  run_as_written()
+  io.save("team.txt", "0x7 | WAVE | any | | Say hello\n")
+  Env.arguments = ["--dictionary", "team.txt", "--log", "team.log"]
+  Stdin.after(500ms, "\r\r{quit}")
+  expect main() == 0 and not Stdout.out.contains("OBC_PING")
+  expect logged("team.log")[1] == "T+0:00:00 SENT #1 WAVE"
+}
+
+test "it doesn't start without a valid dictionary and a log" {
+  io.save("bad.txt", "\n0x7 | WAVE | any | hazardus |\n")
+  io.save("good.txt", "")
+  (arguments, message) = each(
+    ("--dictionary bad.txt", "line 2 of the dictionary: the only flags are hazardous and retired"),
+    ("--dictionary missing.txt", "can't read the dictionary"),
+    ("--log missing/uplink.log", "can't write the log"),
+    ("--dictionary good.txt --log good.txt", "the log and the dictionary are the same file"),
+  )
+
+  Env.arguments = arguments.words().map(word => copy word)
+  expect main() == 1 and Log.lines.any(line => line.contains(message))
+  expect io.read_text("good.txt") == ""
+}
+
+test "what a full disk can't take is shown as a warning, and printed at the end" {
+  run_as_written()
+  Fs.free_bytes = 60
+  Stdin.after(1s, "obc_ping\r\r")
+  Stdin.after(5s, quit)
+  expect main() == 1 and Stdout.out.contains("The log isn't being saved")
+  expect Stdout.out.ends_with("DONE #1 OBC_PING: acknowledged\n")
 }

@@ -8,7 +8,7 @@ import ./parameter { Parameter, read_number }
 
 pub data BadLine { number: Int, problem: Problem }
 
-pub table Problem     | message: Str {
+pub table Problem     | message: LogLine {
   bad_heading         | "expected OPCODE | NAME | MODES | FLAGS | SUMMARY"
   bad_opcode          | "an opcode is a number from 0x0000 to 0xFFFF"
   bad_name            | "a command's name is made of capital letters, digits and underscores"

@@ -68,3 +68,6 @@ fn arming_banner(edit mission: Mission, now: Duration) {
   )
   if ui.is_pressed(:char('d'), mods: :ctrl) { mission.disarm(now) }
 }
+
+// Adds a row at the bottom of the screen.
+pub fn warn(message: Str) { ui.label(message, style: styles.alarm) }
