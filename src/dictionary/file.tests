@@ -34,7 +34,13 @@ expect mistake("0x1 | A | any | hazardus |") == (1, :bad_flag)
 expect mistake(ping + "0x1 | PONG | any | retired |") == (2, :repeated_opcode)
 expect mistake(ping + "0x2 | PING | any | |") == (2, :repeated_name)
 
-test "the built-in dictionary loads" { expect builtin().find(1)?.name == "OBC_PING" }
+test "the built-in dictionary has hundreds of commands, and every burn or deployment is hazardous" {
+  loaded = builtin()
+  expect loaded.entries.size >= 200 and loaded.find(1)?.name == "OBC_PING"
+  for entry in loaded.entries {
+    if entry.effect is some(:burn | :deploy(_)) { expect entry.is_hazardous }
+  }
+}
 
 test "indented lines are the parameters, in order" {
   loaded = parse(ping + "  count int -5..5\n\tgain decimal 0.25..1.50 V per m\n  side choice a b\n")

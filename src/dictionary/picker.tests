@@ -26,3 +26,11 @@ test "with nothing typed, every command in use is offered in order" (are_retired
 
   expect offered(dictionary, "") == expected
 }
+
+test "every built-in command in use is the best match for its own name" {
+  dictionary = file.builtin()
+  for entry in dictionary.entries {
+    names = offered(dictionary, entry.name)
+    expect if entry.is_retired { not names.has(entry.name) } else { names.first() == entry.name }
+  }
+}
