@@ -29,6 +29,7 @@ pub table Problem     | message: LogLine {
 }
 
 const builtin_text: Str = embed "commands.txt"
+const byte_order_mark = "\u{feff}"
 const name_characters = ascii_set_where(c => c is 'A'..='Z' | '0'..='9' | '_')
 
 // The dictionary that comes with the program.
@@ -40,7 +41,7 @@ pub fn builtin() -> Dictionary {
 pub fn parse(text: Str) -> Dictionary {
   // Each entry, with the number of its first line.
   var entries = List<(Int, Entry)>()
-  for index, line in text.lines() {
+  for index, line in text.trim_prefix(byte_order_mark).lines() {
     if line.is_blank() or line.trim().starts_with("#") { continue }
 
     number = index + 1

@@ -80,3 +80,7 @@ test "a burn needs a duration in seconds" {
   first = each("", "  t int 1..5 ms", "  t int -1..5 s", "  t choice a")
   expect mistake(ping + first + "\n  does burn") == (3, :bad_burn)
 }
+
+test "a byte-order mark from a Windows editor is skipped" {
+  expect mistake("\u{feff}" + ping) is none
+}

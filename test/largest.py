@@ -1,0 +1,56 @@
+#!/usr/bin/env python3
+"""Runs the built program on the largest dictionary: every opcode is in use, and the last command has
+as many parameters as a frame can carry. Checks the logged frame against Python's own encoding."""
+import fcntl
+import os
+import pty
+import select
+import struct
+import subprocess
+import termios
+import time
+import zlib
+
+with open("team.txt", "w") as file:
+    for opcode in range(0x10000):
+        file.write(f"0x{opcode:04X} | COMMAND_{opcode} | any | | One of many\n")
+    for at in range(255):
+        file.write(f"  p{at} int -200..200\n")
+
+values = [at - 127 for at in range(255)]
+body = struct.pack(">HHHB255i", 0xEB90, 1, 0xFFFF, 255, *values)
+frame = body + struct.pack(">I", zlib.crc32(body))
+
+ours, theirs = pty.openpty()
+fcntl.ioctl(ours, termios.TIOCSWINSZ, struct.pack("HHHH", 24, 80, 0, 0))
+command = [os.environ["PROGRAM"], "--dictionary", "team.txt", "--log", "team.log"]
+program = subprocess.Popen(command, stdin=theirs, stdout=theirs, stderr=theirs, start_new_session=True)
+output = bytearray()
+
+
+def read_until(is_done):
+    deadline = time.monotonic() + 60
+    while not is_done():
+        assert time.monotonic() < deadline, output[-2000:]
+        if select.select([ours], [], [], 0.05)[0]:
+            output.extend(os.read(ours, 65536))
+
+
+def log():
+    with open("team.log") as file:
+        return file.read()
+
+
+try:
+    read_until(lambda: b"(65536)" in output)
+    os.write(ours, b"command_65535\r" + "".join(f"{value}\r" for value in values).encode())
+
+    # The log has to be there while the program is still running.
+    read_until(lambda: "DONE #1 COMMAND_65535" in log())
+    assert f"p254=127 [{frame.hex()}]" in log(), log()
+
+    os.write(ours, b"\x11")
+    read_until(lambda: program.poll() is not None)
+    assert program.returncode == 0
+finally:
+    program.kill()
