@@ -17,3 +17,24 @@
 4. Encoding a command into a frame and decoding it gives back the same command and values.
 5. The picker offers only commands from the loaded dictionary, and never a retired one.
 6. The log has every frame that was sent, and every refusal with its reason.
+
+## Other rules
+- A command has to be legal when it's armed, and again when it's executed. A refused execution uses
+  the arming up.
+- Arming again starts a new window. Leaving the form doesn't disarm, and the banner stays up.
+- A number with too many decimal places is refused, and never rounded. A choice is typed in full, in
+  either case. Parameters have no defaults.
+- The picker also lists commands that the current mode doesn't allow, and marks them.
+- One mistake in a dictionary stops the program from starting, with the line's number. Opcodes and
+  names are unique, counting those of retired commands. A command has at most 255 parameters.
+- The program doesn't start if it can't write the log. If saving fails later, commands still go out, a
+  warning shows, and it tries again each second. What's still unsaved at the end is printed, and the
+  exit code is 1.
+- The log also has armings and why they ended, the craft's results, and its falls back to safe mode.
+  Its times count from the start of the session.
+- Each session starts with a new craft, and with frame 1. After 65535 the sequence goes on from 0.
+- The link is instant and loses nothing, and a burn or a deployment is over at once.
+- A legal command can still fail on board, as a capture does with the camera off. That's a result,
+  and not a refusal.
+- Entering safe mode switches every device off. Below 20% of its battery, the craft won't leave safe
+  mode or switch a device on.
