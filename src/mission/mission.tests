@@ -181,3 +181,17 @@ test "exactly the frames that the spec allows go out" (steps: List<(Pause, Step)
     expect mission.last_line().starts_with("REFUSED") == not (goes_out or was_armed)
   }
 }
+
+test "text that isn't a value is named first, then the mode, and then a value that's out of range" {
+  (line, reason) = each(
+    ("ADCS_MAGNETOMETER_X_CALIBRATE 5001 1.0005", "scale must be in steps of 0.001"),
+    ("ADCS_MAGNETOMETER_X_CALIBRATE x 1.0005", "offset must be a number, with no unit"),
+    ("ADCS_MAGNETOMETER_X_CALIBRATE 5001 2", "offset must be -5000 to 5000 nT"),
+    ("PROP_FIRE_THRUSTER 1.55 aft", "duration must be in steps of 0.1 s"),
+    ("PROP_FIRE_THRUSTER 1e30 aft", "duration must be 0.1 to 30.0 s"),
+    ("PROP_FIRE_THRUSTER 31 1.55", "nozzle must be fore/aft"),
+    ("PROP_FIRE_THRUSTER 31 aft", "not allowed in safe mode, only in maneuver"),
+  )
+
+  expect after_sending([line]).last_line().ends_with(": {reason}")
+}

@@ -164,3 +164,60 @@ test "the help says what Enter does, and fits on the screen" {
   expect operator.press(escape).contains("Enter choose")
   expect operator.press("obc_ping\r").contains("Enter send  Esc back")
 }
+
+fn Operator.has_logged(self, line: Str) -> Bool {
+  @app.mission.log.any(record => record.event.line() == line)
+}
+
+test "a value that's too fine isn't armed, but trailing zeros don't count" {
+  var operator = Operator.new()
+  screen = operator.press("mode_nominal\r\r{escape}mode_maneuver\r\r{escape}fire\r1.55\raft\r")
+  reason = "duration must be in steps of 0.1 s"
+  expect operator.has_logged("REFUSED PROP_FIRE_THRUSTER duration=\"1.55\" nozzle=aft: {reason}")
+  expect screen.contains("REFUSED: {reason}") and screen.contains("Nothing is armed")
+
+  _ = operator.press("{up}{ctrl_u}1.50\r\r")
+  expect operator.has_logged("ARMED PROP_FIRE_THRUSTER duration=1.5 nozzle=aft")
+}
+
+test "an int goes in steps of 1" {
+  var operator = Operator.new()
+  screen = operator.press("obc_set_watchdog\r30.5\r")
+  expect screen.contains("REFUSED: timeout must be in steps of 1 s")
+
+  _ = operator.press("{ctrl_u}30.0\r")
+  expect operator.has_logged("SENT #1 OBC_SET_WATCHDOG timeout=30 [eb9000010006010000001e73a4eab6]")
+}
+
+test "with no unit, the reason ends at the step" {
+  var operator = Operator.new()
+  _ = operator.press("adcs_magnetometer_x_calibrate\r0\r1.0005\r")
+  expect operator.has_logged(
+    `REFUSED ADCS_MAGNETOMETER_X_CALIBRATE offset=0 scale="1.0005": scale must be in steps of 0.001`
+  )
+}
+
+test "the form and the log say what's wrong with a number" {
+  (typed, logged, reason) = each(
+    ("5 s", `"5 s"`, "offset must be a number, with no unit"),
+    ("1,5", `"1,5"`, "offset must be a number, with no unit"),
+    ("60.001", "60.001", "offset must be -60.000 to 60.000 s"),
+    ("99999999999999999999999", `"99999999999999999999999"`, "offset must be -60.000 to 60.000 s"),
+    ("", `""`, "offset must be -60.000 to 60.000 s"),
+    ("60.0005", `"60.0005"`, "offset must be in steps of 0.001 s"),
+  )
+
+  var operator = Operator.new()
+  expect operator.press("obc_adjust_clock\r{typed}\r").contains("REFUSED: {reason}")
+  expect operator.has_logged("REFUSED OBC_ADJUST_CLOCK offset={logged}: {reason}")
+}
+
+test "executing a value that's too fine is refused as that, and cancels the arming" {
+  var operator = with_burn_armed()
+  expect operator.press("{up}{ctrl_u}1.55{ctrl_x}")
+    .contains("REFUSED: duration must be in steps of 0.1 s")
+
+  screen = operator.press("{ctrl_u}1.5{ctrl_x}")
+  expect screen.contains("REFUSED: it's hazardous, and isn't armed")
+  expect screen.contains("Fuel     120.0 g")
+}
