@@ -1,3 +1,4 @@
+import decimal
 import /src/dictionary/file
 
 // Makes an order from a name and values, with spaces between them.
@@ -194,4 +195,95 @@ test "text that isn't a value is named first, then the mode, and then a value th
   )
 
   expect after_sending([line]).last_line().ends_with(": {reason}")
+}
+
+// Where a drawn number lies, counted in its parameter's last place.
+type Position = near_low(Nudge) | near_high(Nudge) | anywhere(i128)
+type Nudge = Int where -2 <= it <= 2
+
+// One of the many ways to write a number. With an exponent, the point moves to make up for it.
+data Spelling { exponent: Exponent?, exponent_width: Padding, zeros: Padding, has_plus: Bool }
+type Exponent = Int where -1100 <= it <= 1100
+type Padding = Int where 0 <= it <= 4
+
+// Writes the number that has these digits, of which the last `places` come after the point.
+fn Spelling.write(self, is_negative: Bool, digits: Str, places: Int) -> Text {
+  shift = places + (@exponent else 0)
+  padded = "0".repeat(max(shift - digits.size, 0) + @zeros) + digits + "0".repeat(max(-shift, 0))
+  point = padded.size - max(shift, 0)
+  sign = if is_negative { "-" } else if @has_plus { "+" } else { "" }
+  fraction = padded[point..] + "0".repeat(@zeros)
+  plain = "{sign}{padded[..point]}{if fraction.is_empty() { "" } else { "." }}{fraction}"
+
+  exponent = @exponent else return plain
+  "{plain}e{if exponent < 0 { "-" } else { "" }}{@exponent_digits()}"
+}
+
+fn Spelling.exponent_digits(self) -> Text {
+  if @exponent is some(exponent) { exponent.abs().zero_pad(@exponent_width) } else { "" }
+}
+
+// Returns the mission once the text has been given to a command whose one parameter is `n`.
+fn after_typing(text: Str, definition: Str, action: Action) -> Mission {
+  flags = if action == :send { "" } else { "hazardous" }
+  var mission = Mission.new(file.parse("0x1 | SET | any | {flags} |\n  n {definition}"))
+  order = Order { entry: mission.dictionary.entries[0], typed: [text] }
+  if action != :send { mission.arm(order, 0s) }
+  if action != :arm { mission.send(order, 0s) }
+  mission
+}
+
+type Action = send | arm | execute
+
+// The text is built from a known number, so what's true of it is known without reading it back.
+// `finer` has the digits that go beyond the parameter's last place.
+test "a number goes out exactly as typed, or is refused for a condition that it breaks" (
+  places: decimal.Places,
+  bounds: (i32, i32),
+  position: Position,
+  finer: u8,
+  spelling: Spelling,
+  has_unit: Bool,
+  action: Action,
+) {
+  (low, high) = (min(bounds.0, bounds.1), max(bounds.0, bounds.1))
+  (low_text, high_text) = (decimal.text(low, places), decimal.text(high, places))
+  unit = if has_unit { " m per s" } else { "" }
+  definition = "{if places == 0 { "int" } else { "decimal" }} {low_text}..{high_text}{unit}"
+  step = if places == 0 { "1" } else { "0.{"0".repeat(places - 1)}1" }
+
+  count: i128 = match position {
+    :near_low(nudge) => low + nudge
+    :near_high(nudge) => high + nudge
+    :anywhere(any_count) => any_count
+  }
+
+  extra_digits = each("", "{finer}")
+  slip = each("", " s", ",5")
+  digits = "{count}".trim_prefix("-") + extra_digits
+  text = spelling.write(count < 0, digits, places + extra_digits.size) + slip
+  mission = after_typing(text, definition, action)
+
+  broken: Text? = if not slip.is_empty() {
+    "be a number, with no unit"
+  } else if not extra_digits.is_empty() and finer != 0 {
+    "be in steps of {step}{unit}"
+  } else if count < low or count > high {
+    "be {low_text} to {high_text}{unit}"
+  } else if spelling.exponent_digits().size > 3 {
+    "have an exponent of at most 3 digits"
+  } else {
+    none
+  }
+
+  if broken is some(condition) {
+    expect mission.log[mission.log.size - 1].event is :refused(_, reason)
+      and reason == "n must {condition}"
+    expect mission.replies.is_empty() and mission.countdown() is none
+  } else if action == :arm {
+    expect mission.gate.armed?.command == Command { opcode: 1, values: [i32(count)] }
+  } else {
+    expect mission.log[mission.log.size - 2].event is :sent(_, _, bytes)
+      and frame.decode(bytes).command == Command { opcode: 1, values: [i32(count)] }
+  }
 }
