@@ -1,6 +1,9 @@
 # Notes
 
 ## Open questions
+- **Should a number with an exponent of four or more digits, such as `1e0001`, be accepted?** It's
+  refused even if it's in range and in step. None of the other reasons is true of it then, so it gets
+  `NAME must have an exponent of at most 3 digits`.
 - **What is the team's uplink frame?** SPEC.md gives no layout, so this program has its own. It
   carries each parameter as a signed 32-bit number.
 - **Does arming send a frame?** Here it doesn't. The console holds the arming, and only the
@@ -17,13 +20,20 @@
 4. Encoding a command into a frame and decoding it gives back the same command and values.
 5. The picker offers only commands from the loaded dictionary, and never a retired one.
 6. The log has every frame that was sent, and every refusal with its reason.
+7. The reason for a refusal is true of what was typed. The operator is never told to meet a condition
+   that the value already meets.
+8. A number is never rounded to make it go out.
 
 ## Other rules
 - A command has to be legal when it's armed, and again when it's executed. A refused execution uses
   the arming up.
 - Arming again starts a new window. Leaving the form doesn't disarm, and the banner stays up.
-- A number with too many decimal places is refused, and never rounded. A choice is typed in full, in
-  either case. Parameters have no defaults.
+- A number that's finer than its parameter's last place gets `NAME must be in steps of STEP UNIT`,
+  even if it's also out of range. Trailing zeros don't count.
+- Text that isn't a number gets `NAME must be a number, with no unit`.
+- Any other number outside the range, however large, is told the range. So is a field that's empty or
+  has only spaces, and a wrong choice is told the choices.
+- A choice is typed in full, in either case. Parameters have no defaults.
 - The picker also lists commands that the current mode doesn't allow, and marks them.
 - One mistake in a dictionary stops the program from starting, with the line's number. Opcodes and
   names are unique, counting those of retired commands. A command has at most 255 parameters.

@@ -1,8 +1,8 @@
 # Spacecraft Command Console
 A full-screen terminal console for rehearsing operations against a simulated student satellite. Find
 a command by typing part of its name, fill in its parameters, and send it. The console refuses a
-value that's out of range, a command that the craft's mode doesn't allow, and a hazardous command
-that wasn't armed in the last 10 seconds.
+value that's out of range or has too many decimal places, a command that the craft's mode doesn't
+allow, and a hazardous command that wasn't armed in the last 10 seconds.
 
     stet build
     tmp/main
@@ -70,6 +70,6 @@ a choice as its position, from 0.
 - Each attempt to send adds to the log in memory either the exact bytes that the craft received or a
   refusal, and nothing is ever taken out of that log.
 
-These are only tested: reading the dictionary's file, turning typed text into values, which names match
-a search and in what order, the wording of the log and saving it, the simulation, the screen and its
-keys, and reading the clock.
+These are only tested: reading the dictionary's file, turning typed text into values without rounding,
+that a refusal's reason is true of what was typed, which names match a search and in what order, the
+wording of the log and saving it, the simulation, the screen and its keys, and reading the clock.

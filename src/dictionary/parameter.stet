@@ -1,7 +1,7 @@
 // A command's typed parameters, and how their values are typed and shown.
 pub module
 
-import decimal
+import decimal { Unbounded }
 
 // Every value is a whole number, as it is in a frame. A decimal counts its last place, so 1.5 with
 // two places is 150, and a choice is its position among the choices.
@@ -22,6 +22,27 @@ pub fn Parameter.read(self, typed: Str) -> i32? {
 
 internal fn read_number(text: Str, places: decimal.Places) -> i32? {
   i32.of(try decimal.read(text, places))
+}
+
+// Returns the condition that unreadable text breaks, worded to follow "must".
+pub fn Parameter.broken_condition(self, typed: Str) -> Text {
+  require @read(typed) is none
+
+  in_range = "be {@range_text()}"
+  :number(places, _) = @notation else return in_range
+  if typed.is_blank() { return in_range }
+
+  number = Unbounded.read(typed.trim()) else return "be a number, with no unit"
+  (_, typed_places) = number.size()
+  if typed_places > places { return "be in steps of {@show(1)}" }
+  if number.compare(@exact(@low)) < 0 or number.compare(@exact(@high)) > 0 { return in_range }
+
+  // The number is allowed, but `decimal.read` doesn't take a spelling such as 1e0001.
+  "have an exponent of at most 3 digits"
+}
+
+fn Parameter.exact(self, value: i32) -> Unbounded {
+  Unbounded.read(@write(value)) else panic("only a number has an exact value")
 }
 
 // Returns the value in milliseconds, rounded up, or none if this isn't a length of time in seconds.

@@ -24,3 +24,24 @@ test "a number reads back as it was written" (value: i32, places: decimal.Places
   parameter = Parameter { name: "n", low: 0, high: 0, notation: :number(places, "") }
   expect parameter.read(parameter.write(value)) == value
 }
+
+test "unreadable text is told what it has to be, however large or small the number" {
+  (typed, condition) = each(
+    (" 1.55 ", "be in steps of 0.1 s"),
+    ("99999999999999999999999.55", "be in steps of 0.1 s"),
+    ("1e-99999999999999999999999", "be in steps of 0.1 s"),
+    ("-1e99999999999999999999999", "be 0.1 to 30.0 s"),
+    ("1e1000", "be 0.1 to 30.0 s"),
+    ("0e1000", "be 0.1 to 30.0 s"),
+    ("429496731.10", "be 0.1 to 30.0 s"),
+    ("  ", "be 0.1 to 30.0 s"),
+    ("1e0001", "have an exponent of at most 3 digits"),
+  )
+
+  expect duration().broken_condition(typed) == condition
+}
+
+expect duration().broken_condition(each("abc", "1.55 s", "inf", "nan", "0x10", "-", ".", "1e"))
+  == "be a number, with no unit"
+
+expect nozzle().broken_condition(each("", "a", "1.5")) == "be fore/aft"

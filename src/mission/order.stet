@@ -23,13 +23,13 @@ pub spec fn asks_for(order: Order, command: Command) -> Bool {
     }
 }
 
-// Text that isn't a value at all is refused as one that's out of range is.
+// Text that can't be read as a value is refused here, before the gate checks the mode and ranges.
 pub fn Order.command(self) -> Command {
   claim if succeeds { asks_for(self, result) }
 
   var values = List<i32>()
   for at, parameter in @entry.parameters {
-    values.push(parameter.read(@typed[at]) else fail Refusal.out_of_range(at))
+    values.push(parameter.read(@typed[at]) else fail Refusal.unreadable(at))
   }
 
   Command { opcode: @entry.opcode, values }
@@ -56,6 +56,10 @@ pub fn Order.explain(self, refusal: Refusal) -> Text {
     :unknown_command => "it isn't in the dictionary"
     :retired => "it's retired"
     :wrong_count => "it has the wrong number of values"
+    :unreadable(at) => {
+      parameter = @entry.parameters[at]
+      "{parameter.name} must {parameter.broken_condition(@typed[at])}"
+    }
     :out_of_range(at) => "{@entry.parameters[at].name} must be {@entry.parameters[at].range_text()}"
     :wrong_mode(mode) => "not allowed in {mode.name} mode, only in {@entry.modes_text()}"
     :not_hazardous => "it isn't hazardous, so it needs no arming"

@@ -14,6 +14,7 @@ pub type Refusal =
   | unknown_command
   | retired
   | wrong_count
+  | unreadable(parameter: Size)
   | out_of_range(parameter: Size)
   | wrong_mode(Mode)
   | not_hazardous
