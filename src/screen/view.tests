@@ -59,6 +59,21 @@ test "the arrows move the selection, and typing moves it back to the best match"
   expect ui.highlighted_text(operator.render()).contains("OBC_PING")
 }
 
+test "Enter opens the command that's highlighted" (downs: u8, ups: u8) {
+  var operator = Operator.new()
+  _ = operator.press(each("", "deploy") + down.repeat(1 + downs % 20) + up.repeat(ups % 3))
+  highlighted = copy ui.highlighted_text(operator.render()).words().first() else ""
+
+  _ = operator.press("\r")
+  expect operator.app.form?.order.entry.name == highlighted
+}
+
+test "the command that's moved to is the one that's sent, with no pause between the keys" {
+  var operator = Operator.new()
+  _ = operator.press("{down}\r\r{escape}\r\r")
+  expect operator.sent() == ["OBC_REPORT_HEALTH", "OBC_PING"]
+}
+
 test "a retired command can't be found" {
   var operator = Operator.new()
   expect operator.press("mode_ground_test").contains("No command matches.")
