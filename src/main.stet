@@ -49,6 +49,8 @@ fn open_log(options: Options) -> LogFile {
 // Takes over the terminal, runs the view until it ends, and then puts the terminal back.
 fn run_on_screen(edit app: App, edit log: LogFile) -> ui.Ending {
   // A change to the computer's clock mustn't stretch an arming's window.
+  claim never uses Clock.now
+
   start = Clock.monotonic()
 
   // Without Alt, a letter that's typed straight after Esc is still a letter. Without the mouse, the

@@ -1,4 +1,5 @@
 // These tests run the real main on a fake terminal. Time is simulated, so waiting takes no time.
+import clock { FakeClock }
 import sockets { FakeSignals }
 import system { FakeDisk, FakeEnv, FakeLog, FakeStdin, FakeStdout }
 import unix { FakeTerminal }
@@ -60,6 +61,20 @@ test "the log is saved, after that of an earlier session" {
     "T+0:00:11 DISARMED OBC_REBOOT: the window closed",
     "T+0:00:12 REFUSED OBC_REBOOT: the 10s arming window has closed",
   ]
+}
+
+test "setting the computer's clock neither stretches the window nor cuts it short"
+    with Clock = FakeClock.new() {
+  run_as_written()
+  Stdin.after(1050ms, "obc_reboot\r\r")
+  Clock.jump_after(5s, each(-1h, -3s, 3s, 1h))
+  (time, last_line) = each(
+    (11_040ms, "T+0:00:11 DONE #1 OBC_REBOOT: restarted in safe mode"),
+    (11_060ms, "T+0:00:11 REFUSED OBC_REBOOT: the 10s arming window has closed"),
+  )
+
+  Stdin.after(time, "\x18{quit}")
+  expect main() == 0 and logged("uplink.log").last() == last_line
 }
 
 test "a team's own dictionary replaces the built-in one" {

@@ -22,6 +22,13 @@ pub fn App.new(take dictionary: Dictionary) -> App {
 // This runs again after every key or timer, so it changes the state only inside handlers. `now` is
 // the time since the session began.
 pub fn show(edit app: App, now: Duration) {
+  // A key acts at its own time. The mission's time is that of the last tick, which may be from
+  // before a window closed.
+  claim before Mission.arm(_, _, time) { time == now }
+  claim before Mission.send(_, _, time) { time == now }
+  claim before Mission.disarm(_, time) { time == now }
+  claim before Mission.advance(_, time) { time == now }
+
   if ui.every("tick", tick) { app.mission.advance(now) }
 
   ui.row(height: :weighted(6), () => {

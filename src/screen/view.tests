@@ -116,6 +116,19 @@ test "the window closes" {
   expect operator.press(ctrl_x).contains("REFUSED: the 10s arming window has closed")
 }
 
+test "the window runs from the key that arms to the key that executes, wherever the ticks fall" {
+  var operator = with_burn_armed()
+  _ = operator.wait(each(30ms, 99ms, 100ms))
+  _ = operator.press("\r")
+
+  // Any tick that's due comes in the first wait, so the second one ends between two ticks.
+  _ = operator.wait(10s - 1ms)
+  (rest, fires) = each((999us, true), (1ms, false))
+  _ = operator.wait(rest)
+  _ = operator.press(ctrl_x)
+  expect operator.sent().has("PROP_FIRE_THRUSTER") == fires
+}
+
 test "a changed value, another command or Ctrl-D stops the execution" {
   var operator = with_burn_armed()
   keys =
