@@ -37,6 +37,8 @@
 - The program doesn't start if it can't write the log. If saving fails later, commands still go out, a
   warning shows, and it tries again each second. What's still unsaved at the end is printed, and the
   exit code is 1.
+- If a save fails and the disk won't take back what was written either, the retry repeats those lines
+  in the file. A frame's number shows that it's the same frame.
 - The log also has armings and why they ended, the craft's results, and its falls back to safe mode.
   Its times count from the start of the session.
 - Each session starts with a new craft, and with frame 1. After 65535 the sequence goes on from 0.

@@ -26,6 +26,18 @@ pub fn LogFile.unsaved(self, records: [Record]) -> Text {
 
 // Adds the new records to the file. If that fails, the next call tries them again.
 pub fn LogFile.catch_up(edit self, records: [Record]) {
+  // A record counts as saved only once its line has been written, and otherwise there's a problem
+  // to show.
+  claim before io.append_lines(path, lines, _, _) {
+    path == old @path and lines == (old self).unsaved(records)
+  }
+
+  claim if io.append_lines returned _ {
+    @saved_count == records.size and @problem is none
+  } else {
+    @saved_count == old @saved_count and (@saved_count == records.size or @problem is not none)
+  }
+
   if @saved_count == records.size { return }
 
   io.append_lines(@path, @unsaved(records), wait: lock_wait) catch e {

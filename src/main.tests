@@ -2,7 +2,9 @@
 import clock { FakeClock }
 import sockets { FakeSignals }
 import system { FakeDisk, FakeEnv, FakeLog, FakeStdin, FakeStdout }
+import tasks
 import unix { FakeTerminal }
+import extra/tui
 
 with Env = FakeEnv.new(),
   Fs, Disk, FileInfo, FileControl = FakeDisk.new(),
@@ -108,4 +110,58 @@ test "what a full disk can't take is shown as a warning, and printed at the end"
   Stdin.after(5s, quit)
   expect main() == 1 and Stdout.out.contains("The log isn't being saved")
   expect Stdout.out.ends_with("DONE #1 OBC_PING: acknowledged\n")
+}
+
+// Returns the text that the terminal shows at this moment.
+fn screen() -> Text {
+  var pane = tui.Pane.new(80, 24, 0)
+  _ = pane.push(Stdout.out)
+  pane.frame(0).text()
+}
+
+test "each time that saving fails, it catches up within a second of there being room" {
+  run_as_written()
+  outage = each(2200ms, 3200ms)
+  (exit_code, _) = tasks.all(main, () => {
+    _ = tasks.sleep(100ms)
+    Stdin.after(0s, "obc_ping\r")
+    for sequence in 1..=2 {
+      Fs.free_bytes = 0
+      Stdin.after(100ms, "\r")
+      _ = tasks.sleep(outage)
+      expect screen().contains("The log isn't being saved")
+      expect logged("uplink.log").size == 2 * sequence - 1
+
+      Fs.free_bytes = 1000
+      _ = tasks.sleep(1s)
+      expect not screen().contains("The log isn't being saved")
+      expect logged("uplink.log").size == 2 * sequence + 1
+      expect logged("uplink.log")[2 * sequence - 1].ends_with("SENT #{sequence} OBC_PING")
+    }
+
+    Stdin.after(0s, quit)
+  })
+
+  expect exit_code == 0
+}
+
+test "what's unsaved is tried once more, however the program is stopped" {
+  run_as_written()
+  Stdin.after(1200ms, "obc_ping\r\r")
+  match each("Ctrl-Q", "Ctrl-C", "SIGTERM") {
+    "Ctrl-Q" => Stdin.after(1500ms, quit)
+    "Ctrl-C" => Stdin.after(1500ms, "\x03")
+    else => Signals.after(1500ms, :term)
+  }
+
+  // The room comes back too late for a retry.
+  Fs.free_bytes = 60
+  _ = tasks.all(main, () => {
+    _ = tasks.sleep(1400ms)
+    expect logged("uplink.log").size == 1
+    Fs.free_bytes = 1000
+  })
+
+  expect logged("uplink.log")[1..]
+    == ["T+0:00:01 SENT #1 OBC_PING", "T+0:00:01 DONE #1 OBC_PING: acknowledged"]
 }
