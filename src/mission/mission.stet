@@ -24,6 +24,10 @@ pub type Mission {
   claim every method {
     @log.size >= old @log.size and @log[..old @log.size] == old @log
   }
+  // Each frame has one reply. Frames are numbered from 1, and after 65535 they go on from 0.
+  claim every method except [send, uplink] { @replies == old @replies }
+  claim every at, reply in @replies { reply.sequence == (at + 1) % 65536 }
+  claim @next_sequence == (@replies.size + 1) % 65536
 
 pub fn Mission.new(take dictionary: Dictionary) -> Mission { Mission { dictionary } }
 
@@ -85,6 +89,13 @@ pub fn Mission.send(edit self, order: Order, now: Duration) {
   claim Craft.receive.calls.size <= 1
   claim @gate.armed is none
 
+  // A frame has the next number, and a refusal doesn't use one up.
+  claim before Craft.receive(_, _, bytes) {
+    frame.decode(bytes) returns received and received.sequence == (old @replies.size + 1) % 65536
+  }
+
+  claim @replies.size == old @replies.size + Craft.receive.calls.size
+
   // The log has the very bytes that were sent, or else a refusal.
   claim after Craft.receive(_, _, bytes) returned _ {
     @log.size >= old @log.size + 2
@@ -109,13 +120,12 @@ pub fn Mission.send(edit self, order: Order, now: Duration) {
 
 fn Mission.uplink(edit self, order: Order, take cleared: Cleared<Command>) {
   sequence = @next_sequence
-  @next_sequence = sequence +% 1
-
   bytes = gate.to_frame(take cleared, sequence)
   @record(:sent(sequence, order.summary(), bytes))
 
   reply = Reply { sequence, name: order.entry.name, outcome: @craft.receive(@dictionary, bytes) }
   @replies.push(reply)
+  @next_sequence = sequence +% 1
   @record(:replied(reply))
 }
 

@@ -64,10 +64,16 @@ test "the mode is the one that the craft has fallen back to, though nobody was w
   ]
 }
 
-test "the sequence number wraps" {
-  var mission = Mission { dictionary: file.builtin(), next_sequence: 0xffff }
-  for _ in 0..2 { mission.send(typed("OBC_PING"), 0s) }
-  expect mission.replies.map(reply => reply.sequence) == [0xffff, 0]
+test "frames are numbered from 1 to 65535, and then from 0, and a refusal takes no number" {
+  var mission = after_sending(["OBC_REBOOT"])
+  ping = typed("OBC_PING")
+  for expected in List.filled_by(65535, at => at + 1) + [0, 1] {
+    mission.send(ping, 0s)
+    expect mission.log[mission.log.size - 2].event is :sent(sequence, _, bytes)
+      and sequence == expected
+      and frame.decode(bytes).sequence == expected
+    expect mission.replies.last()?.sequence == u16(expected)
+  }
 }
 
 const burn = "PROP_FIRE_THRUSTER 1.5 aft"
