@@ -6,10 +6,18 @@ import io
 import screen_io { ScreenIo }
 import terminal
 import extra/term_ui as ui
+import ./craft/craft { Craft }
 import ./dictionary/dictionary { Dictionary }
 import ./dictionary/file as dictionary_file
 import ./log_file { LogFile }
+import ./mission/mission { Mission }
 import ./screen/view { App }
+import ./uplink/gate { Gate }
+
+// The claims on these two methods cover every frame and every arming, since there's no way round
+// them.
+claim never uses Craft.receive except [Mission.send]
+claim never uses Gate.arm except [Mission.arm]
 
 // Sends commands to a simulated spacecraft.
 data Options {

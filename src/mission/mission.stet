@@ -3,7 +3,7 @@
 pub module
 
 import /src/craft/craft { Craft }
-import /src/dictionary/dictionary { Dictionary }
+import /src/dictionary/dictionary { Dictionary, Mode }
 import /src/uplink/frame { Command }
 import /src/uplink/gate { Cleared, Gate, Refusal }
 import ./log { Cause, Event, Record, Reply }
@@ -24,6 +24,7 @@ pub type Mission {
   claim every method {
     @log.size >= old @log.size and @log[..old @log.size] == old @log
   }
+  claim every method { identical(@dictionary, old @dictionary) }
   // Each frame has one reply. Frames are numbered from 1, and after 65535 they go on from 0.
   claim every method except [send, uplink] { @replies == old @replies }
   claim every at, reply in @replies { reply.sequence == (at + 1) % 65536 }
@@ -31,8 +32,16 @@ pub type Mission {
 
 pub fn Mission.new(take dictionary: Dictionary) -> Mission { Mission { dictionary } }
 
+// Returns the mode that the craft is in by this time, if it hears nothing more. It's for claims.
+fn mode_at(craft: Craft, now: Duration) -> Mode {
+  var later = copy craft
+  _ = later.advance(now)
+  later.mode
+}
+
 pub fn Mission.advance(edit self, now: Duration) {
   claim @gate.armed == old @gate.armed
+  claim @craft.mode == mode_at(old @craft, now)
 
   @now = now
   if @craft.advance(now) is some(time) { @record(:fell_back(time)) }
@@ -52,6 +61,13 @@ pub fn Mission.arm(edit self, order: Order, now: Duration) {
     asks_for(order, arming.command) and arming.time == now
   } else {
     @log[@log.size - 1].event is :refused(_, _)
+  }
+
+  // It's armed if it's legal and hazardous, and not otherwise.
+  claim every command: Command {
+    if asks_for(order, command) {
+      (@gate.armed is not none) == gate.may_arm(@dictionary, command, mode_at(old @craft, now))
+    }
   }
 
   @advance(now)
@@ -84,6 +100,14 @@ pub fn Mission.send(edit self, order: Order, now: Duration) {
         gate.is_legal(entry, received.command, receiver.mode)
           and (not entry.is_hazardous or gate.is_armed(old @gate.armed, received.command, now))
       }
+  }
+
+  // And whatever meets those conditions does reach the craft.
+  claim every command: Command {
+    if asks_for(order, command) {
+      (Craft.receive called)
+        == gate.may_go_out(@dictionary, old @gate.armed, command, mode_at(old @craft, now), now)
+    }
   }
 
   claim Craft.receive.calls.size <= 1

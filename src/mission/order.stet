@@ -26,6 +26,9 @@ pub spec fn asks_for(order: Order, command: Command) -> Bool {
 // Text that can't be read as a value is refused here, before the gate checks the mode and ranges.
 pub fn Order.command(self) -> Command {
   claim if succeeds { asks_for(self, result) }
+  claim every command: Command {
+    if asks_for(self, command) { succeeds and result == command }
+  }
 
   var values = List<i32>()
   for at, parameter in @entry.parameters {

@@ -53,13 +53,27 @@ pub spec fn is_armed(armed: Arming?, command: Command, now: Duration) -> Bool {
   armed is some(arming) and arming.command == command and 0s <= now - arming.time < 10s
 }
 
+pub spec fn may_arm(dictionary: Dictionary, command: Command, mode: Mode) -> Bool {
+  any entry in dictionary.entries { is_legal(entry, command, mode) and entry.is_hazardous }
+}
+
+pub spec fn may_go_out(
+  dictionary: Dictionary,
+  armed: Arming?,
+  command: Command,
+  mode: Mode,
+  now: Duration,
+) -> Bool {
+  any entry in dictionary.entries {
+    is_legal(entry, command, mode) and (not entry.is_hazardous or is_armed(armed, command, now))
+  }
+}
+
 pub fn Gate.new() -> Gate { Gate {} }
 
 // Arms a hazardous command, in place of any other. If it's refused, nothing is left armed.
 pub fn Gate.arm(edit self, dictionary: Dictionary, command: Command, mode: Mode, now: Duration) {
-  claim succeeds
-    == any entry in dictionary.entries { is_legal(entry, command, mode) and entry.is_hazardous }
-
+  claim succeeds == may_arm(dictionary, command, mode)
   claim if succeeds { @armed == Arming { command, time: now } } else { @armed is none }
 
   @armed = none
@@ -80,11 +94,7 @@ pub fn Gate.clear(
   mode: Mode,
   now: Duration,
 ) -> Cleared<Command> {
-  claim succeeds == any entry in dictionary.entries {
-    is_legal(entry, command, mode)
-      and (not entry.is_hazardous or is_armed(old @armed, command, now))
-  }
-
+  claim succeeds == may_go_out(dictionary, old @armed, command, mode, now)
   claim if succeeds { contents(result) == command }
   claim @armed is none
 
