@@ -7,7 +7,7 @@ import /src/dictionary/dictionary { Dictionary, Mode }
 import /src/uplink/frame { Command }
 import /src/uplink/gate { Cleared, Gate, Refusal }
 import ./log { Cause, Event, Record, Reply }
-import ./order { Order, asks_for }
+import ./order { Order, asks_for, in_words }
 
 pub type Mission {
   pub readonly dictionary: Dictionary,
@@ -25,8 +25,10 @@ pub type Mission {
     @log.size >= old @log.size and @log[..old @log.size] == old @log
   }
   claim every method { identical(@dictionary, old @dictionary) }
-  // Each frame has one reply. Frames are numbered from 1, and after 65535 they go on from 0.
+  // Only sending adds a reply or a SENT line.
   claim every method except [send, uplink] { @replies == old @replies }
+  claim every method except [send, uplink, record] { sent_count(@log) == sent_count(old @log) }
+  // Frames are numbered from 1, and after 65535 they go on from 0.
   claim every at, reply in @replies { reply.sequence == (at + 1) % 65536 }
   claim @next_sequence == (@replies.size + 1) % 65536
 
@@ -37,6 +39,15 @@ fn mode_at(craft: Craft, now: Duration) -> Mode {
   var later = copy craft
   _ = later.advance(now)
   later.mode
+}
+
+spec fn sent_count(log: [Record]) -> Int { log.count(record => record.event is :sent(_, _, _)) }
+
+// These are the dictionary's words for this command and its values.
+spec fn is_worded(words: Str, command: Command, dictionary: Dictionary) -> Bool {
+  any entry in dictionary.entries {
+    entry.opcode == command.opcode and words.bytes == in_words(entry, command.values)
+  }
 }
 
 pub fn Mission.advance(edit self, now: Duration) {
@@ -90,6 +101,8 @@ pub fn Mission.disarm(edit self, now: Duration) {
 
 // Sends the order or refuses it. The last record in the log says how it ended.
 pub fn Mission.send(edit self, order: Order, now: Duration) {
+  proved require @dictionary.entries.has(order.entry)
+
   // What the craft receives is what the operator asked for, and is legal in the mode that the craft
   // is in by now. If it's hazardous, it was armed.
   claim before Craft.receive(receiver, _, bytes) {
@@ -119,12 +132,17 @@ pub fn Mission.send(edit self, order: Order, now: Duration) {
   }
 
   claim @replies.size == old @replies.size + Craft.receive.calls.size
+  claim sent_count(@log) == sent_count(old @log) + Craft.receive.calls.size
 
-  // The log has the very bytes that were sent, or else a refusal.
+  // The log has the very bytes that were sent, with the number and the words that they stand for,
+  // or else a refusal.
   claim after Craft.receive(_, _, bytes) returned _ {
     @log.size >= old @log.size + 2
-      and @log[@log.size - 2].event is :sent(_, _, logged)
+      and @log[@log.size - 2].event is :sent(sequence, words, logged)
       and logged == bytes
+      and frame.decode(bytes) returns received
+      and sequence == received.sequence
+      and is_worded(words, received.command, @dictionary)
   }
 
   claim if Craft.receive never called {

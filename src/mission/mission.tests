@@ -1,4 +1,6 @@
+import codec
 import decimal
+import /src/dictionary/dictionary { Entry }
 import /src/dictionary/file
 
 // Makes an order from a name and values, with spaces between them.
@@ -27,6 +29,44 @@ test "a frame and its result are logged" {
     "T+1:02:03 SENT #1 MODE_NOMINAL [eb90000101030013fe6541]",
     "T+1:02:03 DONE #1 MODE_NOMINAL: in nominal mode",
   ]
+}
+
+const brackets = ascii_set("[]")
+
+// This reads the line as a person would, with README.md's table, and with none of the program's
+// code.
+test "a SENT line's number and words are what its bytes say, for every built-in command" {
+  is_low = each(true, false)
+  var dictionary = Dictionary.new()
+  for entry in file.builtin().entries {
+    dictionary.add(Entry { ..entry, modes: Mode.all, is_hazardous: false, is_retired: false })
+  }
+
+  var mission = Mission.new(dictionary)
+  for entry in dictionary.entries {
+    values = entry.parameters.map(
+      each_one => each_one.write(if is_low { each_one.low } else { each_one.high })
+    )
+    mission.send(Order { entry, typed: values }, 0s)
+    line = mission.log[mission.log.size - 2].line()
+    words = line.words().list()
+    bytes =
+      codec.from_hex(words[words.size - 1].trim_chars(brackets)) else panic("{line} has no bytes")
+
+    expect words[1] == "SENT" and words[2] == "#{bytes.be16(2) else panic("it's too short")}"
+    expect words[3] == entry.name and bytes.be16(4) == entry.opcode
+    expect words.size == 5 + entry.parameters.size and Int(bytes[6]) == entry.parameters.size
+    for at, parameter in entry.parameters {
+      (name, some(value)) = words[4 + at].cut('=') else panic("{line} lacks a value")
+      count = match parameter.notation {
+        :number(_, _) => value.replace(".", "").to_int()
+        :choice(names) => names.find_where(choice => choice == value)
+      }
+
+      expect name == parameter.name
+        and count == bytes.be32(7 + 4 * at).map(bits => Int(i32.wrap(bits)))
+    }
+  }
 }
 
 test "a command that fails on board is logged as that" {

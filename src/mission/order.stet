@@ -23,6 +23,14 @@ pub spec fn asks_for(order: Order, command: Command) -> Bool {
     }
 }
 
+// How the log and the banner put a command into words. It starts from the values, and not from what
+// was typed.
+pub spec fn in_words(entry: Entry, values: [i32]) -> [u8] {
+  last = values.last() else return entry.name.bytes
+  parameter = entry.parameters.get(values.size - 1) else return []
+  in_words(entry, values[..values.size - 1]) + " {parameter.name}={parameter.write(last)}".bytes
+}
+
 // Text that can't be read as a value is refused here, before the gate checks the mode and ranges.
 pub fn Order.command(self) -> Command {
   claim if succeeds { asks_for(self, result) }
@@ -40,8 +48,16 @@ pub fn Order.command(self) -> Command {
 
 // Returns the name and the values, as in "PROP_FIRE_THRUSTER duration=1.5 nozzle=aft".
 pub fn Order.summary(self) -> Text {
+  claim every command: Command {
+    if asks_for(self, command) { result.bytes == in_words(@entry, command.values) }
+  }
+
   var text = copy @entry.name
   for at, parameter in @entry.parameters {
+    invariant every command: Command {
+      if asks_for(self, command) { text.bytes == in_words(@entry, command.values[..at]) }
+    }
+
     text.add(" {parameter.name}={value_text(parameter, @typed[at])}")
   }
 

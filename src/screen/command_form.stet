@@ -9,11 +9,13 @@ import /src/mission/order { Order }
 import ./styles
 
 // `verdict` is how the last attempt ended, until a value is changed.
-pub type Form { order: Order, verdict: Event? = none }
+pub type Form { pub readonly order: Order, verdict: Event? = none }
 
 pub fn Form.new(take entry: Entry) -> Form { Form { order: Order.blank(entry) } }
 
 pub fn show(edit form: Form, edit mission: Mission, now: Duration) {
+  proved require mission.dictionary.entries.has(form.order.entry)
+
   is_hazardous = form.order.entry.is_hazardous
   title = copy form.order.entry.name
   ui.panel(title, width: :fill, height: :fill, () => {

@@ -14,6 +14,8 @@ const tick = 100ms
 
 // The picker is showing whenever there's no form.
 pub type App { pub readonly mission: Mission, search: Search, form: Form? = none }
+  // The form is always for a command in the loaded dictionary.
+  claim if @form is some(form) { @mission.dictionary.entries.has(form.order.entry) }
 
 pub fn App.new(take dictionary: Dictionary) -> App {
   App { search: Search.new(dictionary), mission: Mission.new(dictionary) }
