@@ -25,6 +25,8 @@
 - A command has to be legal when it's armed, and again when it's executed. A refused execution uses
   the arming up.
 - Arming again starts a new window. Leaving the form doesn't disarm, and the banner stays up.
+- The banner is brought up to date ten times a second, so it can outlast the window by 0.1 s. Ctrl-X
+  goes by the time of the key, and not by the banner.
 - A number that's finer than its parameter's last place gets `NAME must be in steps of STEP UNIT`,
   even if it's also out of range. Trailing zeros don't count.
 - Text that isn't a number gets `NAME must be a number, with no unit`.

@@ -31,6 +31,15 @@ pub type Mission {
   // Frames are numbered from 1, and after 65535 they go on from 0.
   claim every at, reply in @replies { reply.sequence == (at + 1) % 65536 }
   claim @next_sequence == (@replies.size + 1) % 65536
+  // The summary is that of what the gate holds. Without one, the gate holds nothing that could
+  // fire.
+  claim if @armed_summary is some(words) {
+    @gate.armed is some(arming)
+      and arming.time <= @now
+      and is_worded(words, arming.command, @dictionary)
+  } else if @gate.armed is some(arming) {
+    @now - arming.time >= 10s
+  }
 
 pub fn Mission.new(take dictionary: Dictionary) -> Mission { Mission { dictionary } }
 
@@ -51,25 +60,39 @@ spec fn is_worded(words: Str, command: Command, dictionary: Dictionary) -> Bool 
 }
 
 pub fn Mission.advance(edit self, now: Duration) {
+  // If time went back, an arming whose banner had gone could come to life again.
+  require now >= @now
+  claim @now == now
   claim @gate.armed == old @gate.armed
   claim @craft.mode == mode_at(old @craft, now)
 
   @now = now
   if @craft.advance(now) is some(time) { @record(:fell_back(time)) }
-  if @countdown() is none { @end_arming(:expired) }
+  if @countdown() is none { @record_disarming(@armed_summary.take(), :expired) }
 }
 
 // Returns what's armed, and how long is left to execute it.
 pub fn Mission.countdown(self) -> (Text, Duration)? {
+  claim (result is not none)
+    == (@gate.armed is some(arming) and gate.is_armed(@gate.armed, arming.command, @now))
+  claim if result is some((words, left)) and @gate.armed is some(arming) {
+    is_worded(words, arming.command, @dictionary) and left == 10s - (@now - arming.time)
+  }
+
   (try @armed_summary, try (try @gate.armed).time_left(@now))
 }
 
 // Arms the order or refuses it. The last record in the log says which.
 pub fn Mission.arm(edit self, order: Order, now: Duration) {
+  proved require @dictionary.entries.has(order.entry)
+
   claim Craft.receive never called
   claim @log.size > old @log.size
   claim if @gate.armed is some(arming) {
-    asks_for(order, arming.command) and arming.time == now
+    asks_for(order, arming.command)
+      and arming.time == now
+      and @countdown() is some((words, 10s))
+      and @log[@log.size - 1].event == :armed(words)
   } else {
     @log[@log.size - 1].event is :refused(_, _)
   }
@@ -82,7 +105,8 @@ pub fn Mission.arm(edit self, order: Order, now: Duration) {
   }
 
   @advance(now)
-  @end_arming(:other_command)
+  @gate.disarm()
+  @record_disarming(@armed_summary.take(), :other_command)
   @gate.arm(@dictionary, order.command(), @craft.mode, now) catch refusal {
     return @refuse(order, refusal)
   }
@@ -96,7 +120,7 @@ pub fn Mission.disarm(edit self, now: Duration) {
 
   @advance(now)
   @gate.disarm()
-  @end_arming(:operator)
+  @record_disarming(@armed_summary.take(), :operator)
 }
 
 // Sends the order or refuses it. The last record in the log says how it ended.
@@ -150,17 +174,23 @@ pub fn Mission.send(edit self, order: Order, now: Duration) {
   }
 
   @advance(now)
-  if @armed_summary != order.summary() { @end_arming(:other_command) }
+  armed = @armed_summary.take()
+  is_other = armed != order.summary()
   cleared = @gate.clear(@dictionary, order.command(), @craft.mode, now) catch refusal {
-    @end_arming(:refusal)
+    // An order that can't be read never reaches the gate, but it's still another command.
+    @gate.disarm()
+    @record_disarming(armed, if is_other { :other_command } else { :refusal })
     return @refuse(order, refusal)
   }
 
-  @armed_summary = none
+  if is_other { @record_disarming(armed, :other_command) }
+  prove sent_count(@log) == sent_count(old @log)
   @uplink(order, take cleared)
 }
 
 fn Mission.uplink(edit self, order: Order, take cleared: Cleared<Command>) {
+  claim sent_count(@log) == sent_count(old @log) + 1
+
   sequence = @next_sequence
   bytes = gate.to_frame(take cleared, sequence)
   @record(:sent(sequence, order.summary(), bytes))
@@ -172,14 +202,11 @@ fn Mission.uplink(edit self, order: Order, take cleared: Cleared<Command>) {
 }
 
 fn Mission.refuse(edit self, order: Order, refusal: Refusal) {
-  // An order that can't be read never reaches the gate, but it's still another command.
-  @gate.disarm()
   @record(:refused(order.summary(), order.explain(refusal)))
 }
 
-// This only tells the log and the screen. It's the gate that decides what's armed.
-fn Mission.end_arming(edit self, cause: Cause) {
-  if @armed_summary.take() is some(summary) { @record(:disarmed(summary, cause)) }
+fn Mission.record_disarming(edit self, take armed: Text?, cause: Cause) {
+  if armed is some(summary) { @record(:disarmed(summary, cause)) }
 }
 
 fn Mission.record(edit self, take event: Event) { @log.push(Record { time: @now, event }) }

@@ -137,6 +137,52 @@ test "a changed value, another command or Ctrl-D stops the execution" {
   expect not operator.sent().has("PROP_FIRE_THRUSTER")
 }
 
+// `keys` go from the picker to the last field of the form.
+table Hazard | keys: Str         | words: Str {
+  short_burn | "fire\r0.1\raft"  | "PROP_FIRE_THRUSTER duration=0.1 nozzle=aft"
+  other_burn | "fire\r.10\rFORE" | "PROP_FIRE_THRUSTER duration=0.1 nozzle=fore"
+}
+
+// `look` opens another command's form, and sends nothing.
+type Move = arm(Hazard) | execute(Hazard) | execute_last | ping | arm_too_long | disarm | look
+type Tenths = Int where 1 <= it <= 101
+type Moves = List<(Move, Tenths)> where it.size <= 10
+
+test "the banner shows just what Ctrl-X would fire, and for how long" (moves: Moves) {
+  var operator = Operator.new(), last = Hazard.short_burn, tenths_left = 0
+  _ = operator.press("mode_nominal\r\r{escape}mode_maneuver\r\r")
+  for (move, pause) in [(Move.arm(last), Tenths(1))] + moves {
+    (keys, fires) = match move {
+      :arm(hazard) => (hazard.keys + "\r", false)
+      :execute(hazard) => (hazard.keys + ctrl_x, hazard == last and tenths_left > 0)
+      :execute_last => (last.keys + ctrl_x, tenths_left > 0)
+      :ping => ("obc_ping\r\r", false)
+      :arm_too_long => ("fire\r30.1\raft\r", false)
+      :disarm => (copy ctrl_d, false)
+      :look => ("obc_reboot\r", false)
+    }
+
+    fuel = operator.app.mission.craft.propellant_milligrams
+    _ = operator.press(escape + keys)
+    expect fuel - operator.app.mission.craft.propellant_milligrams == if fires { 100 } else { 0 }
+
+    if move is :arm(hazard) {
+      (last, tenths_left) = (hazard, 100)
+    } else if move is not :look {
+      tenths_left = 0
+    }
+
+    tenths_left -= pause
+    banner = if tenths_left > 0 {
+      "ARMED {tenths_left / 10}.{tenths_left % 10} s  {last.words}"
+    } else {
+      "Nothing is armed"
+    }
+
+    expect operator.wait(pause * 100ms).lines().any(line => line.trim() == banner)
+  }
+}
+
 test "Ctrl-D disarms from the picker too" {
   var operator = with_burn_armed()
   expect operator.press(escape).contains("ARMED 10.0 s")
