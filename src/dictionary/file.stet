@@ -4,7 +4,8 @@ pub module
 import decimal
 import ./dictionary { Dictionary, Entry, Mode, max_parameters }
 import ./effect
-import ./parameter { Parameter, read_number }
+import ./numeral
+import ./parameter { Parameter }
 
 pub data BadLine { number: Int, problem: Problem }
 
@@ -131,8 +132,8 @@ fn parse_number(name: Str, is_whole: Bool, range: Str, unit: Str) -> Parameter {
   places = decimal.Places.of(count_places(low_text)) else fail Problem.bad_range
   if count_places(high_text) != places or is_whole != (places == 0) { fail Problem.bad_places }
 
-  low = read_number(low_text, places) else fail Problem.bad_range
-  high = read_number(high_text, places) else fail Problem.bad_range
+  low = numeral.read(low_text, places) else fail Problem.bad_range
+  high = numeral.read(high_text, places) else fail Problem.bad_range
   if low > high { fail Problem.bad_range }
   Parameter { name, low, high, notation: :number(places, unit) }
 }

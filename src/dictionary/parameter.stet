@@ -2,6 +2,7 @@
 pub module
 
 import decimal { Unbounded }
+import ./numeral
 
 // Every value is a whole number, as it is in a frame. A decimal counts its last place, so 1.5 with
 // two places is 150, and a choice is its position among the choices.
@@ -11,17 +12,30 @@ pub type Notation = number(places: decimal.Places, unit: Text) | choice(names: L
 
 pub fn Parameter.allows(self, value: i32) -> Bool { @low <= value <= @high }
 
-// Returns the value that the operator typed, which may be out of range. A number with too many
-// places is none, because rounding it would send something that the operator didn't ask for.
-pub fn Parameter.read(self, typed: Str) -> i32? {
+// Apart from any spaces around it, the text is exactly this number, or is this choice's name.
+pub spec fn Parameter.stands_for(self, typed: Str, value: i32) -> Bool {
   match @notation {
-    :number(places, _) => read_number(typed.trim(), places)
-    :choice(names) => i32.of(try names.find_where(name => name.equals_no_case_ascii(typed.trim())))
+    :number(places, _) => numeral.means(typed.trim(), places, value)
+    :choice(names) => names.get(value) is some(name) and name.equals_no_case_ascii(typed.trim())
   }
 }
 
-internal fn read_number(text: Str, places: decimal.Places) -> i32? {
-  i32.of(try decimal.read(text, places))
+// Returns the value that the operator typed, which may be out of range. A number with too many
+// places is none, because rounding it would send something that the operator didn't ask for.
+pub fn Parameter.read(self, typed: Str) -> i32? {
+  claim if result is some(value) { @stands_for(typed, value) }
+  claim every value: i32 {
+    if @notation is :number(_, _)
+        and @stands_for(typed, value)
+        and not numeral.has_long_exponent(typed.trim()) {
+      result == value
+    }
+  }
+
+  match @notation {
+    :number(places, _) => numeral.read(typed.trim(), places)
+    :choice(names) => i32.of(try names.find_where(name => name.equals_no_case_ascii(typed.trim())))
+  }
 }
 
 // Returns the condition that unreadable text breaks, worded to follow "must".
@@ -37,7 +51,7 @@ pub fn Parameter.broken_condition(self, typed: Str) -> Text {
   if typed_places > places { return "be in steps of {@show(1)}" }
   if number.compare(@exact(@low)) < 0 or number.compare(@exact(@high)) > 0 { return in_range }
 
-  // The number is allowed, but `decimal.read` doesn't take a spelling such as 1e0001.
+  // The number is allowed, but `numeral.read` doesn't take a spelling such as 1e0001.
   "have an exponent of at most 3 digits"
 }
 

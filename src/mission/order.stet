@@ -23,6 +23,14 @@ pub spec fn asks_for(order: Order, command: Command) -> Bool {
     }
 }
 
+// So each value in a frame is exactly what was typed for it, and is never rounded.
+pub proof fn nothing_is_rounded(order: Order, command: Command) {
+  require asks_for(order, command)
+  claim every at, value in command.values {
+    order.entry.parameters[at].stands_for(order.typed[at], value)
+  }
+}
+
 // How the log and the banner put a command into words. It starts from the values, and not from what
 // was typed.
 pub spec fn in_words(entry: Entry, values: [i32]) -> [u8] {

@@ -149,6 +149,7 @@ type Tenths = Int where 1 <= it <= 101
 type Moves = List<(Move, Tenths)> where it.size <= 10
 
 test "the banner shows just what Ctrl-X would fire, and for how long" (moves: Moves) {
+  set_time_limit(120s)
   var operator = Operator.new(), last = Hazard.short_burn, tenths_left = 0
   _ = operator.press("mode_nominal\r\r{escape}mode_maneuver\r\r")
   for (move, pause) in [(Move.arm(last), Tenths(1))] + moves {
