@@ -42,6 +42,12 @@ pub spec fn in_words(entry: Entry, values: [i32]) -> [u8] {
 // Text that can't be read as a value is refused here, before the gate checks the mode and ranges.
 pub fn Order.command(self) -> Command {
   claim if succeeds { asks_for(self, result) }
+  claim if fails refusal {
+    refusal is :unreadable(at)
+      and at < @typed.size
+      and @entry.parameters[at].read(@typed[at]) is none
+  }
+
   claim every command: Command {
     if asks_for(self, command) { succeeds and result == command }
   }

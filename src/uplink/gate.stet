@@ -69,11 +69,44 @@ pub spec fn may_go_out(
   }
 }
 
+// The condition that the refusal names is one that this command really breaks.
+pub spec fn is_deserved(
+  refusal: Refusal,
+  dictionary: Dictionary,
+  armed: Arming?,
+  command: Command,
+  mode: Mode,
+  now: Duration,
+) -> Bool {
+  entry = dictionary.find(command.opcode) else return refusal == :unknown_command
+  match refusal {
+    :unknown_command | :unreadable(_) => false
+    :retired => entry.is_retired
+    :wrong_count => command.values.size != entry.parameters.size
+    :out_of_range(at) => entry.parameters.get(at) is some(parameter)
+      and command.values.get(at) is some(value)
+      and (value < parameter.low or value > parameter.high)
+    :wrong_mode(named) => named == mode and not entry.modes.has(mode)
+    :not_hazardous => not entry.is_hazardous
+    :not_armed => entry.is_hazardous and armed?.command.opcode != command.opcode
+    :window_closed => armed is some(arming)
+      and arming.command.opcode == command.opcode
+      and not 0s <= now - arming.time < 10s
+    :values_differ => armed is some(arming)
+      and arming.command.opcode == command.opcode
+      and arming.command.values != command.values
+  }
+}
+
 pub fn Gate.new() -> Gate { Gate {} }
 
 // Arms a hazardous command, in place of any other. If it's refused, nothing is left armed.
 pub fn Gate.arm(edit self, dictionary: Dictionary, command: Command, mode: Mode, now: Duration) {
   claim succeeds == may_arm(dictionary, command, mode)
+  claim if fails refusal {
+    is_deserved(refusal, dictionary, old @armed, command, mode, now)
+  }
+
   claim if succeeds { @armed == Arming { command, time: now } } else { @armed is none }
 
   @armed = none
@@ -95,6 +128,10 @@ pub fn Gate.clear(
   now: Duration,
 ) -> Cleared<Command> {
   claim succeeds == may_go_out(dictionary, old @armed, command, mode, now)
+  claim if fails refusal {
+    is_deserved(refusal, dictionary, old @armed, command, mode, now)
+  }
+
   claim if succeeds { contents(result) == command }
   claim @armed is none
 
