@@ -8,6 +8,13 @@ import ./styles
 
 pub type Search { typed: Text = "", matches: List<Size>, selected: Size = 0 }
 
+// Every row of the list is a command of this dictionary that's still in use.
+pub spec fn Search.offers_from(self, dictionary: Dictionary) -> Bool {
+  every at in @matches {
+    at < dictionary.entries.size and not dictionary.entries[at].is_retired
+  }
+}
+
 pub fn Search.new(dictionary: Dictionary) -> Search {
   Search { matches: picker.search(dictionary, "") }
 }

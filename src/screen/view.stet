@@ -14,8 +14,12 @@ const tick = 100ms
 
 // The picker is showing whenever there's no form.
 pub type App { pub readonly mission: Mission, search: Search, form: Form? = none }
-  // The form is always for a command in the loaded dictionary.
-  claim if @form is some(form) { @mission.dictionary.entries.has(form.order.entry) }
+  // The picker lists, and the form opens, only commands of the loaded dictionary that aren't
+  // retired.
+  claim @search.offers_from(@mission.dictionary)
+  claim if @form is some(form) {
+    @mission.dictionary.entries.has(form.order.entry) and not form.order.entry.is_retired
+  }
 
 pub fn App.new(take dictionary: Dictionary) -> App {
   App { search: Search.new(dictionary), mission: Mission.new(dictionary) }
@@ -30,6 +34,11 @@ pub fn show(edit app: App, now: Duration) {
   claim before Mission.send(_, _, time) { time == now }
   claim before Mission.disarm(_, time) { time == now }
   claim before Mission.advance(_, time) { time == now }
+
+  // Only Ctrl-X executes a hazardous command.
+  claim before Mission.send(_, order, _) {
+    not order.entry.is_hazardous or last ui.is_pressed(:char('x'), :ctrl, _) returned true
+  }
 
   if ui.every("tick", tick) { app.mission.advance(now) }
 
