@@ -58,6 +58,7 @@ fn open_log(options: Options) -> LogFile {
 fn run_on_screen(edit app: App, edit log: LogFile) -> ui.Ending {
   // A change to the computer's clock mustn't stretch an arming's window.
   claim never uses Clock.now
+  claim never uses view.show except [show_now]
 
   start = Clock.monotonic()
 
@@ -67,7 +68,7 @@ fn run_on_screen(edit app: App, edit log: LogFile) -> ui.Ending {
   (ending, received) = terminal.full_screen(time_to_stop, screen => with ScreenIo = screen.io() {
     // Undoing an event after a panic would bring back an arming that had been used.
     ui.run_without_undo(options, (edit provider) => with ui.View = edit provider {
-      view.show(edit app, Clock.monotonic() - start)
+      show_now(edit app, start)
       keep_log(app, edit log)
     })
   })
@@ -77,6 +78,14 @@ fn run_on_screen(edit app: App, edit log: LogFile) -> ui.Ending {
   ending
 }
 
+// `ui.elapsed` wouldn't do, since it stops while the program is suspended by Ctrl-Z, and a window
+// has to close then too.
+fn show_now(edit app: App, start: MonotonicTime) {
+  claim before view.show(_, now) { last Clock.monotonic returned time and now == time - start }
+
+  view.show(edit app, Clock.monotonic() - start)
+}
+
 // Saves each record before the screen shows it.
 fn keep_log(app: App, edit log: LogFile) {
   if log.problem is none or ui.every("retry", log_retry_interval) { log.catch_up(app.mission.log) }
@@ -84,6 +93,10 @@ fn keep_log(app: App, edit log: LogFile) {
 }
 
 fn run(options: Options) -> ui.Ending {
+  // Even if the terminal fails, what's unsaved is saved or printed.
+  claim after run_on_screen returned _ { finish_log called }
+  claim after run_on_screen failed _ { finish_log called }
+
   var app = App.new(load_dictionary(options)), log = open_log(options)
   ending = run_on_screen(edit app, edit log) catch e {
     finish_log(app, edit log)
