@@ -61,6 +61,51 @@ expect mistake(ping + "  n " + each("int 0.0..1.0", "decimal 0..1", "decimal 0.1
 expect mistake(ping + "  n choice on off ON") == (2, :repeated_choice)
 expect mistake(ping + "  n int 0..1\n  n choice a") == (3, :repeated_parameter)
 
+// What a team means by a command, from which the test writes the dictionary's text.
+data Draft { modes: (Mode, List<Mode>), flags: List<Flag>, ranges: Ranges }
+type Flag = hazardous | retired
+type Ranges = List<(i32, i32, decimal.Places)> where it.size <= 3
+type Drafts = List<Draft> where it.size <= 4
+
+test "every mode, flag and range is read as written, for the command that it's under" (
+  drafts: Drafts,
+) {
+  var text = "", expected = List<Entry>()
+  for at, draft in drafts {
+    modes = [draft.modes.0] + draft.modes.1
+    mode_words = modes.map(mode => mode.name).join(" ")
+    flag_words = draft.flags.map(flag => flag.name).join(" ")
+    text.add("0x{at}F | C{at} | {mode_words} | {flag_words} | Is #{at} hazardous or retired?\n")
+
+    var entry = Entry {
+      opcode: u16(16 * at + 15),
+      name: "C{at}",
+      summary: "Is #{at} hazardous or retired?",
+      modes,
+      is_hazardous: draft.flags.has(:hazardous),
+      is_retired: draft.flags.has(:retired),
+    }
+
+    for index, (one, other, places) in draft.ranges {
+      (low, high) = (min(one, other), max(one, other))
+      kind = if places == 0 { "int" } else { "decimal" }
+      text.add(
+        "\n  # A comment\n  p{index} {kind} {decimal.text(low, places)}..{decimal.text(high, places)}\n"
+      )
+      entry.parameters.push(Parameter {
+        name: "p{index}",
+        low,
+        high,
+        notation: :number(places, ""),
+      })
+    }
+
+    expected.push(entry)
+  }
+
+  expect parse(text).entries == expected
+}
+
 test "no line makes the reader panic" (line: Text) {
   _ = mistake(each("", ping, ping + "  n decimal ", ping + "  n choice ") + line)
 }
