@@ -37,6 +37,10 @@ pub fn Craft.load_milliwatts(self) -> Int {
 // Runs the simulation up to this time. If a low battery made the craft fall back to safe mode,
 // returns when. That happens at most once, since nothing but a command leaves safe mode.
 pub fn Craft.advance(edit self, now: Duration) -> Duration? {
+  // A low battery leaves it in safe mode with everything off, and nothing else changes its mode.
+  claim if @second > old @second and @battery.is_low() { @mode == :safe and @powered.is_empty() }
+  claim @mode == if result is none { old @mode } else { :safe }
+
   var fell_back: Duration? = none
   while @second < now.seconds() {
     @battery.run_second(@solar_milliwatts() - @load_milliwatts())

@@ -31,6 +31,11 @@ test "a low battery brings safe mode, with every device off, and then it recover
   expect craft.advance(1h) is none and craft.battery.percent() > 80
 }
 
+test "it falls back from a mode with nothing on, and from safe mode with a device on" {
+  var craft = each(Craft { mode: :maneuver }, Craft { powered: Set.of([Device.transmitter]) })
+  expect craft.advance(1h) is not none and craft.mode == :safe and craft.powered.is_empty()
+}
+
 test "how often it's advanced makes no difference" (steps: List<u16>) {
   var often = hungry_craft(), once = hungry_craft(), now = 0s
   for step in steps {
@@ -94,4 +99,5 @@ test "on a low battery, it won't leave safe mode or switch a device on" {
   var craft = hungry_craft()
   _ = craft.advance(181s)
   expect craft.run(each("MODE_NOMINAL", "COMM_TRANSMITTER_ON")) == :failed("battery too low")
+  expect craft.run("MODE_SAFE") == :done("in safe mode")
 }
