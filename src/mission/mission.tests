@@ -234,6 +234,7 @@ test "text that isn't a value is named first, then the mode, and then a value th
     ("ADCS_MAGNETOMETER_X_CALIBRATE 5001 1.0005", "scale must be in steps of 0.001"),
     ("ADCS_MAGNETOMETER_X_CALIBRATE x 1.0005", "offset must be a number, with no unit"),
     ("ADCS_MAGNETOMETER_X_CALIBRATE 5001 2", "offset must be -5000 to 5000 nT"),
+    ("ADCS_MAGNETOMETER_X_CALIBRATE 5000 2", "scale must be 0.900 to 1.100"),
     ("PROP_FIRE_THRUSTER 1.55 aft", "duration must be in steps of 0.1 s"),
     ("PROP_FIRE_THRUSTER 1e30 aft", "duration must be 0.1 to 30.0 s"),
     ("PROP_FIRE_THRUSTER 31 1.55", "nozzle must be fore/aft"),

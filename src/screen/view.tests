@@ -74,6 +74,19 @@ test "the command that's moved to is the one that's sent, with no pause between 
   expect operator.sent() == ["OBC_REPORT_HEALTH", "OBC_PING"]
 }
 
+test "a command is marked only while the mode doesn't allow it" {
+  var operator = Operator.new()
+  expect operator.press("mode_science").contains("MODE_SCIENCE (not in safe)")
+
+  screen = operator.press("{ctrl_u}mode_nominal\r\r{escape}mode_science")
+  expect screen.contains("MODE_SCIENCE") and not screen.contains("MODE_SCIENCE (")
+}
+
+test "the summary is that of the highlighted command" {
+  var operator = Operator.new()
+  expect operator.press(down + down).contains("Restart the computer, in safe mode")
+}
+
 test "a retired command can't be found" {
   var operator = Operator.new()
   expect operator.press("mode_ground_test").contains("No command matches.")
@@ -89,6 +102,22 @@ test "a command is chosen, and then sent" {
   expect operator.press("obc_ping\r").contains("No parameters") and operator.sent().is_empty()
   expect operator.press("\r").contains("DONE #1 OBC_PING: acknowledged")
   expect operator.press(escape).contains("Type part of a name")
+}
+
+test "the form shows each range, and only Enter in its last field sends a command" {
+  var operator = Operator.new()
+  screen = operator.press("obc_set_clock\r1\r2{up}\r{ctrl_x}")
+  expect screen.contains("0 to 9999") and screen.contains("0 to 86399 s")
+  expect operator.app.mission.log.is_empty()
+  expect operator.press("\r").contains("SENT #1 OBC_SET_CLOCK day=1")
+}
+
+test "the newest result is at the top" {
+  var operator = Operator.new()
+  screen = operator.press("obc_ping\r" + "\r".repeat(20))
+  lines = screen.lines()
+  title = lines.find_where(line => line.contains("Results")) else panic("there's no panel")
+  expect lines[title + 1].contains("│#20 OBC_PING") and lines[title + 3].contains("│#19 OBC_PING")
 }
 
 test "a refusal is shown in the form, where the value can be put right" {
