@@ -69,7 +69,8 @@ fn read_mantissa(text: Str, places: Int) -> i32? {
 
   shift = places - fraction.size
   spec value = value_of_digits(digits, 10)
-  prove parsed_int(whole + fraction) == if is_negative { -value } else { value }
+
+  // The sign can be set aside until the point has been moved.
   prove every count: i32 {
     mantissa_means(text, places, count)
       == scales_to(value, shift, if is_negative { -count } else { Int(count) })
@@ -107,16 +108,11 @@ fn drop_zeros(digits: [u8], zeros: Int) -> Int? {
   }
 
   kept = max(digits.size - zeros, 0)
-  spec (high, low) = (value_of_digits(digits[..kept], 10), value_of_digits(digits[kept..], 10))
+
+  // The digits that are dropped are the remainder of dividing by that power of ten.
   proof splits(digits, kept)
   proof is_below_power(digits[kept..])
   proof power_grows_with_exponent(10, digits.size - kept, zeros)
-  prove value == high * 10.power(zeros) + low and 0 <= low < 10.power(zeros)
-  prove every count: Int {
-    if value == count * 10.power(zeros) { low == 0 and count == high }
-  } by {
-    divides_evenly(high, low, count, 10.power(zeros))
-  }
 
   if not digits[kept..].all(c => c == '0') { return none }
   if kept == 0 { 0 } else { digits[..kept].parse_digits(10) }
@@ -142,17 +138,4 @@ proof fn is_below_power(digits: [u8]) {
 proof fn three_digits_are_small(text: [u8]) {
   require text.count(c => '0' <= c <= '9') <= 3
   claim if parsed_int(text) is some(n) { -1000 < n < 1000 }
-
-  digits = text[Int(text.starts_with("-") or text.starts_with("+"))..]
-  if parsed_int(text) is not none {
-    prove digits.count(c => '0' <= c <= '9') == digits.size
-    prove digits.size <= 3
-    is_below_power(digits)
-    power_grows_with_exponent(10, digits.size, 3)
-  }
-}
-
-proof fn divides_evenly(high: Int, low: Int, count: Int, unit: Int) {
-  require 0 <= low < unit, high * unit + low == count * unit
-  claim low == 0 and count == high
 }

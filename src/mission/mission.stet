@@ -184,6 +184,8 @@ pub fn Mission.send(edit self, order: Order, now: Duration) {
   }
 
   if is_other { @record_disarming(armed, :other_command) }
+
+  // Saying this here makes the proof several times quicker.
   prove sent_count(@log) == sent_count(old @log)
   @uplink(order, take cleared)
 }
