@@ -19,6 +19,10 @@ import ./uplink/gate { Gate }
 claim never uses Craft.receive except [Mission.send]
 claim never uses Gate.arm except [Mission.arm]
 
+// Likewise, the view's claims about keys and times cover every order.
+claim never uses Mission.send except [view.show]
+claim never uses Mission.arm except [view.show]
+
 // Sends commands to a simulated spacecraft.
 data Options {
   dictionary: cli.File?,  // load this command dictionary in place of the built-in one
