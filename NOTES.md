@@ -4,18 +4,22 @@
 - **Should a number with an exponent of four or more digits, such as `1e0001`, be accepted?** It's
   refused even if it's in range and in step. None of the other reasons is true of it then, so it gets
   `NAME must have an exponent of at most 3 digits`.
+- **Should an arming end when the computer sleeps?** The window runs on the monotonic clock, which on
+  some systems stops while a laptop's lid is closed. The arming, like the simulated craft, then carries
+  on from where it was, with its banner up.
 
 ## Rules that must always hold
 1. A command goes out only if every parameter is within its dictionary range, and the craft is at
    that moment in a mode that the command allows.
 2. A hazardous command goes out only if the same command, with the same parameters, was armed within
    the window of 10 seconds. At exactly 10 seconds it has closed. One arming is good for one
-   execution.
+   execution. Setting the computer's clock doesn't change the window.
 3. Any other command between the arming and the execution cancels the arming, even if it's refused.
 4. Encoding a command into a frame and decoding it gives back the same command and values. The frame
    is the team's, as README.md lays it out.
 5. The picker offers only commands from the loaded dictionary, and never a retired one.
-6. The log has every frame that was sent, and every refusal with its reason.
+6. The log has every frame that was sent, and every refusal with its reason. A SENT line's number
+   and words agree with its bytes.
 7. The reason for a refusal is true of what was typed. The operator is never told to meet a condition
    that the value already meets.
 8. A number is never rounded to make it go out.

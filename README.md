@@ -59,17 +59,53 @@ a choice as its position, from 0.
 | 2 bytes | 2 | 2 | 1 | 4 each | 4 |
 
 ## What's proved
+**Sending and arming**
 - A frame reaches the craft only if its command is in the dictionary and isn't retired, every value is
   in its range, and the craft is then in a mode that the command allows.
-- A hazardous command reaches it only if the same command, with the same values, was armed less than
-  10 seconds before. Sending or arming anything cancels the earlier arming, even if that's refused, so
-  one arming can't fire twice.
-- The checks refuse no command that meets those conditions.
-- Decoding an encoded frame gives back the same command and values.
-- The search returns only commands from the loaded dictionary, and never a retired one.
-- Each attempt to send adds to the log in memory either the exact bytes that the craft received or a
-  refusal, and nothing is ever taken out of that log.
+- A hazardous command reaches it only by Ctrl-X, and only if the same command, with the same values,
+  was armed less than 10 seconds before. Sending or arming anything cancels the earlier arming, even if
+  that's refused, so one arming can't fire twice.
+- An order that meets those conditions is sent, once. One that's legal and hazardous is armed when
+  that's asked for, and arming sends no frame.
+- The time of a key is read from the monotonic clock as the key is handled, and not at the last tick.
+- The countdown that the banner is drawn from is there exactly while a command is armed and its window
+  is open. It has that command's name and values, and the time that was left at the last tick or order.
 
-These are only tested: reading the dictionary's file, turning typed text into values without rounding,
-that a refusal's reason is true of what was typed, which names match a search and in what order, the
-wording of the log and saving it, the simulation, the screen and its keys, and reading the clock.
+**Values and frames**
+- A value that goes out is exactly the number that was typed, or the choice that was named. It's never
+  rounded. Every number that's in step and fits in 32 bits is read, unless its exponent has more than
+  three digits.
+- Decoding an encoded frame gives back the same command and values.
+- Frames are numbered from 1 with no gaps, and after 65535 they go on from 0.
+
+**The picker**
+- It lists and opens only commands from the loaded dictionary, and never a retired one.
+
+**The log**
+- Each attempt to send adds either a refusal, or one SENT record with the exact bytes that the craft
+  received. That record has the number that's in those bytes, and the dictionary's names for their
+  command and parameters, with their values. Nothing else adds a SENT record, and nothing is ever taken
+  out of the log in memory.
+- A check that refuses a command names a condition that the command really breaks.
+- Records count as saved only once a write to the file has succeeded.
+
+**The craft**
+- While time passes, a low battery puts it in safe mode with everything off, and nothing else changes
+  its mode.
+
+### Where the proofs stop
+They start from the loaded dictionary and the text in the form, and end at the frame's bytes and the
+records in memory. They don't rule out a panic, which would end the program. That time never goes
+back is checked at run time.
+
+These are only tested:
+- Reading the dictionary's file, including its modes, flags and ranges.
+- Which names match a search and in what order, and that Enter opens the highlighted one.
+- That each key does what the table above says, that a choice's name is accepted, and drawing the
+  screen, including the banner.
+- Writing a value as text, and turning a record into its line.
+- The words of a refusal, including which condition a number that can't be read is told.
+- That the log says when and why an arming ended.
+- That the file gets every line in order, on a failing disk or one that several consoles share, and that
+  saving is tried again each second.
+- The rest of the simulation, including when the battery runs low.
