@@ -3,12 +3,13 @@ import clock { FakeClock }
 import sockets { FakeSignals }
 import system { FakeDisk, FakeEnv, FakeLog, FakeStdin, FakeStdout }
 import tasks
-import unix { FakeTerminal }
+import unix { FakeProcess, FakeTerminal, Process }
 import extra/tui
 
 with Env = FakeEnv.new(),
   Fs, Disk, FileInfo, FileControl = FakeDisk.new(),
   Log = FakeLog.new(),
+  Process = FakeProcess.new(),
   Signals = FakeSignals.new(),
   Stdin = FakeStdin { input: [], stays_open: true },
   Stdout, Console = FakeStdout.new(),
@@ -77,6 +78,24 @@ test "setting the computer's clock neither stretches the window nor cuts it shor
 
   Stdin.after(time, "\x18{quit}")
   expect main() == 0 and logged("uplink.log").last() == last_line
+}
+
+test "the time that the computer spends asleep counts toward the window" {
+  run_as_written()
+  (nap, last_line) = each(
+    (7900ms, "T+0:00:10 DONE #1 OBC_REBOOT: restarted in safe mode"),
+    (8100ms, "T+0:00:11 REFUSED OBC_REBOOT: the 10s arming window has closed"),
+    (8h, "T+8:00:03 REFUSED OBC_REBOOT: the 10s arming window has closed"),
+  )
+
+  Stdin.after(1050ms, "obc_reboot\r\r")
+  Stdin.after(3050ms, "\x18{quit}")
+  (exit_code, _) = tasks.all(main, () => {
+    _ = tasks.sleep(2s)
+    Process.time_asleep += nap
+  })
+
+  expect exit_code == 0 and logged("uplink.log").last() == last_line
 }
 
 test "a team's own dictionary replaces the built-in one" {
