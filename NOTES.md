@@ -4,16 +4,14 @@
 - **Should a number with an exponent of four or more digits, such as `1e0001`, be accepted?** It's
   refused even if it's in range and in step. None of the other reasons is true of it then, so it gets
   `NAME must have an exponent of at most 3 digits`.
-- **Should an arming end when the computer sleeps?** The window runs on the monotonic clock, which on
-  some systems stops while a laptop's lid is closed. The arming, like the simulated craft, then carries
-  on from where it was, with its banner up.
 
 ## Rules that must always hold
 1. A command goes out only if every parameter is within its dictionary range, and the craft is at
    that moment in a mode that the command allows.
 2. A hazardous command goes out only if the same command, with the same parameters, was armed within
    the window of 10 seconds. At exactly 10 seconds it has closed. One arming is good for one
-   execution. Setting the computer's clock doesn't change the window.
+   execution. Setting the computer's clock doesn't change the window, and it runs on while the
+   computer sleeps or the program is suspended.
 3. Any other command between the arming and the execution cancels the arming, even if it's refused.
 4. Encoding a command into a frame and decoding it gives back the same command and values. The frame
    is the team's, as README.md lays it out.
@@ -46,7 +44,7 @@
 - If a save fails and the disk won't take back what was written either, the retry repeats those lines
   in the file. A frame's number shows that it's the same frame.
 - The log also has armings and why they ended, the craft's results, and its falls back to safe mode.
-  Its times count from the start of the session.
+  Its times count from the start of the session. Like the craft, they run on while the computer sleeps.
 - Each session starts with a new craft, and with frame 1. After 65535 the sequence goes on from 0.
 - The link is instant and loses nothing, and a burn or a deployment is over at once.
 - A legal command can still fail on board, as a capture does with the camera off. That's a result,

@@ -67,7 +67,8 @@ a choice as its position, from 0.
   that's refused, so one arming can't fire twice.
 - An order that meets those conditions is sent, once. One that's legal and hazardous is armed when
   that's asked for, and arming sends no frame.
-- The time of a key is read from the monotonic clock as the key is handled, and not at the last tick.
+- The time of a key is read as the key is handled, and not at the last tick. It comes from a clock
+  that can't be set, and that runs on while the computer sleeps.
 - The countdown that the banner is drawn from is there exactly while a command is armed and its window
   is open. It has that command's name and values, and the time that was left at the last tick or order.
 

@@ -5,6 +5,7 @@ import cli
 import io
 import screen_io { ScreenIo }
 import terminal
+import unix { Process }
 import extra/term_ui as ui
 import ./craft/craft { Craft }
 import ./dictionary/dictionary { Dictionary }
@@ -64,7 +65,7 @@ fn run_on_screen(edit app: App, edit log: LogFile) -> ui.Ending {
   claim never uses Clock.now
   claim never uses view.show except [show_now]
 
-  start = Clock.monotonic()
+  start_nanos = Process.read_clock(:since_boot)
 
   // Without Alt, a letter that's typed straight after Esc is still a letter. Without the mouse, the
   // terminal can select text from the log.
@@ -72,7 +73,7 @@ fn run_on_screen(edit app: App, edit log: LogFile) -> ui.Ending {
   (ending, received) = terminal.full_screen(time_to_stop, screen => with ScreenIo = screen.io() {
     // Undoing an event after a panic would bring back an arming that had been used.
     ui.run_without_undo(options, (edit provider) => with ui.View = edit provider {
-      show_now(edit app, start)
+      show_now(edit app, start_nanos)
       keep_log(app, edit log)
     })
   })
@@ -82,12 +83,15 @@ fn run_on_screen(edit app: App, edit log: LogFile) -> ui.Ending {
   ending
 }
 
-// `ui.elapsed` wouldn't do, since it stops while the program is suspended by Ctrl-Z, and a window
-// has to close then too.
-fn show_now(edit app: App, start: MonotonicTime) {
-  claim before view.show(_, now) { last Clock.monotonic returned time and now == time - start }
+// A window has to close on time, whatever happens meanwhile. `Clock.monotonic` may stop while the
+// computer sleeps, and `ui.elapsed` stops at Ctrl-Z too.
+fn show_now(edit app: App, start_nanos: Int) {
+  claim before view.show(_, now) {
+    last Process.read_clock(:since_boot) returned nanos
+      and now.micros() == (nanos - start_nanos) / 1000
+  }
 
-  view.show(edit app, Clock.monotonic() - start)
+  view.show(edit app, (Process.read_clock(:since_boot) - start_nanos) / 1000 * 1us)
 }
 
 // Saves each record before the screen shows it.

@@ -67,7 +67,7 @@ test "the log is saved, after that of an earlier session" {
 }
 
 test "setting the computer's clock neither stretches the window nor cuts it short"
-    with Clock = FakeClock.new() {
+    with Clock = FakeClock.new(), Process = FakeProcess.new() {
   run_as_written()
   Stdin.after(1050ms, "obc_reboot\r\r")
   Clock.jump_after(5s, each(-1h, -3s, 3s, 1h))
