@@ -184,3 +184,18 @@ test "what's unsaved is tried once more, however the program is stopped" {
   expect logged("uplink.log")[1..]
     == ["T+0:00:01 SENT #1 OBC_PING", "T+0:00:01 DONE #1 OBC_PING: acknowledged"]
 }
+
+test "while another program holds the log's lock, Ctrl-X still fires within the window" {
+  run_as_written()
+  Stdin.after(1s, "obc_reboot\r\r")
+  Stdin.after(10_500ms, "\x18")
+  Stdin.after(15s, quit)
+  (exit_code, _) = tasks.all(main, () => {
+    _ = tasks.sleep(500ms)
+    _lock = io.lock("uplink.log")
+    _ = tasks.sleep(13s)
+  })
+
+  expect exit_code == 0
+  expect logged("uplink.log").last() == "T+0:00:10 DONE #1 OBC_REBOOT: restarted in safe mode"
+}
