@@ -65,6 +65,10 @@ fn run_on_screen(edit app: App, edit log: LogFile) -> ui.Ending {
   claim never uses Clock.now
   claim never uses view.show except [show_now]
 
+  // A key is timed when it's handled, so it's never kept waiting for another program's lock.
+  claim before io.append_lines(_, _, _, wait) { wait == 0s }
+  claim never uses files except [io.append_lines]
+
   start_nanos = Process.read_clock(:since_boot)
 
   // Without Alt, a letter that's typed straight after Esc is still a letter. Without the mouse, the
