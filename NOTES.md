@@ -40,7 +40,7 @@
   names are unique, counting those of retired commands. A command has at most 255 parameters.
 - The program doesn't start if it can't write the log. If saving fails later, commands still go out, a
   warning shows, and it tries again each second. What's still unsaved at the end is printed, and the
-  exit code is 1.
+  exit code is 1. A file that another program has locked counts as a failure, and holds up no key.
 - If a save fails and the disk won't take back what was written either, the retry repeats those lines
   in the file. A frame's number shows that it's the same frame.
 - The log also has armings and why they ended, the craft's results, and its falls back to safe mode.

@@ -2,7 +2,7 @@
 import io
 import ./mission/log { Record }
 
-// The screen is frozen while this waits for another console that shares the file.
+// How long to wait for another console that shares the file, when there's no screen to hold up.
 const lock_wait = 1s
 
 pub type LogFile {
@@ -25,7 +25,7 @@ pub fn LogFile.unsaved(self, records: [Record]) -> Text {
 }
 
 // Adds the new records to the file. If that fails, the next call tries them again.
-pub fn LogFile.catch_up(edit self, records: [Record]) {
+pub fn LogFile.catch_up(edit self, records: [Record], wait: Duration = lock_wait) {
   // A record counts as saved only once its line has been written, and otherwise there's a problem
   // to show.
   claim before io.append_lines(path, lines, _, _) {
@@ -40,7 +40,7 @@ pub fn LogFile.catch_up(edit self, records: [Record]) {
 
   if @saved_count == records.size { return }
 
-  io.append_lines(@path, @unsaved(records), wait: lock_wait) catch e {
+  io.append_lines(@path, @unsaved(records), wait: wait) catch e {
     @problem = "{e}"
     return
   }

@@ -59,17 +59,21 @@ test "whatever the disk does, every record reaches it in the end, and in order" 
   expect lines == records.map(record => record.line())
 }
 
-fn save_as_a_console(records: [Record]) {
+fn save_as_a_console(records: [Record], wait: Duration) {
   var file = LogFile { path: "a.log" }
-  for count in 1..=records.size { file.catch_up(records[..count]) }
+  for count in 1..=records.size { file.catch_up(records[..count], wait) }
 
   // A console that's kept waiting too long by the others tries again later.
-  while file.problem is not none { file.catch_up(records) }
+  while file.problem is not none {
+    _ = tasks.sleep(1s)
+    file.catch_up(records, wait)
+  }
 }
 
 test "consoles that share a file each keep all of their lines, whole and in order" {
   names = ["ONE", "TWO", "THREE"]
-  _ = simulate(only: [], () => tasks.map(names, name => save_as_a_console(armings(name))))
+  wait = each(0s, lock_wait)
+  _ = simulate(only: [], () => tasks.map(names, name => save_as_a_console(armings(name), wait)))
 
   for name in names {
     expect lines_about(name) == armings(name).map(record => record.line())

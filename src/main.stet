@@ -98,9 +98,12 @@ fn show_now(edit app: App, start_nanos: Int) {
   view.show(edit app, (Process.read_clock(:since_boot) - start_nanos) / 1000 * 1us)
 }
 
-// Saves each record before the screen shows it.
+// Saves each record before the screen shows it, or else shows a warning.
 fn keep_log(app: App, edit log: LogFile) {
-  if log.problem is none or ui.every("retry", log_retry_interval) { log.catch_up(app.mission.log) }
+  if log.problem is none or ui.every("retry", log_retry_interval) {
+    log.catch_up(app.mission.log, wait: 0s)
+  }
+
   if log.problem is some(problem) { view.warn("The log isn't being saved: {problem}") }
 }
 
