@@ -325,3 +325,8 @@ test "executing a value that's too fine is refused as that, and cancels the armi
   expect screen.contains("REFUSED: it's hazardous, and isn't armed")
   expect screen.contains("Fuel     120.0 g")
 }
+
+test "a long negative number keeps its sign in the form" {
+  var operator = Operator.new()
+  expect operator.press("mem_write_word\r4\r-1000000000").contains("value   -1000000000 ")
+}
