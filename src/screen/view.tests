@@ -330,3 +330,24 @@ test "a long negative number keeps its sign in the form" {
   var operator = Operator.new()
   expect operator.press("mem_write_word\r4\r-1000000000").contains("value   -1000000000 ")
 }
+
+type Width = Int where 1 <= it <= 60
+
+test "a field shows all that's in it, or else a mark" (name_width: Width, typed_width: Width) {
+  dictionary = file.parse("0x1 | SET | any | |\n  {"n".repeat(name_width)} int 0..1")
+  var operator = Operator { app: App.new(dictionary), session: ui.Session.new((80, 24)) }
+  typed = "-" + "7".repeat(typed_width - 1)
+
+  // It may have been longer a moment ago.
+  extra = each(0, 30)
+  _ = operator.press("\r{typed}{"8".repeat(extra)}")
+  screen = operator.press("\x7f".repeat(extra))
+  row = screen.lines().first_where(line => line.starts_with("│n")) else panic("there's no field")
+
+  // No value needs more than this.
+  if typed_width <= "-0.000000002147483648".size {
+    expect row.contains(" {typed} ") and not row.contains("…")
+  } else {
+    expect row.contains("…7777777777")
+  }
+}
