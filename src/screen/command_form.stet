@@ -8,6 +8,13 @@ import /src/mission/mission { Mission }
 import /src/mission/order { Order }
 import ./styles
 
+// A longer name wraps, to leave room for its field.
+const max_name_width = 16
+
+// A field grows with its text, until it holds the longest number and the cursor.
+const min_field_width = 11
+const max_field_width = "-0.000000002147483648".size + 1
+
 // `verdict` is how the last attempt ended, until a value is changed.
 pub type Form { pub readonly order: Order, verdict: Event? = none }
 
@@ -88,17 +95,23 @@ fn field(parameter: Parameter, at: Int, name_width: Size, edit typed: Text) -> B
   is_wrong =
     not typed.is_empty() and not (parameter.read(typed) is some(value) and parameter.allows(value))
   has_focus = ui.has_focus(field_name(at))
+  needed_width = tui.display_width(typed) + 1
   var is_entered = false
-  ui.row(gap: 1, () => {
-    ui.label(
+  ui.row(() => {
+    ui.text(
       parameter.name,
       style: if has_focus { styles.accent } else { Style {} },
-      width: :fixed(name_width),
+      width: :fixed(min(name_width, max_name_width)),
     )
-    ui.row(width: :fixed(11), style: Style { underline: true }, () => {
+
+    // The input gives no sign of its own that some of the text is out of sight.
+    ui.label(if needed_width > max_field_width { "…" } else { "" }, width: :fixed(1))
+    width = needed_width.clamp(min_field_width, max_field_width)
+    ui.row(width: :fixed(width), style: Style { underline: true }, () => {
       is_entered = ui.text_input(field_name(at), edit typed)
     })
 
+    ui.label("", width: :fixed(1))
     ui.text(
       parameter.range_text(),
       style: if is_wrong { styles.bad } else { styles.muted },
