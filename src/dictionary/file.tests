@@ -58,6 +58,10 @@ expect mistake(ping + "  n int " + each("5", "2..1", "0..", "0..2147483648")) ==
 expect mistake(ping + "  n " + each("int 0.0..1.0", "decimal 0..1", "decimal 0.1..1"))
   == (2, :bad_places)
 
+test "an exponent's digit isn't taken for a decimal place" {
+  expect mistake(ping + "  n decimal 1.5e3..2.5e3")?.0 == 2
+}
+
 expect mistake(ping + "  n choice on off ON") == (2, :repeated_choice)
 expect mistake(ping + "  n int 0..1\n  n choice a") == (3, :repeated_parameter)
 
