@@ -110,6 +110,20 @@ test "every mode, flag and range is read as written, for the command that it's u
   expect parse(text).entries == expected
 }
 
+// A frame's scale is agreed with the craft by reading the dictionary, so it has to be plain to see.
+test "however a decimal's bound is spelled, it's refused or sent as its digits without the point" {
+  var bounds: List<Text> = [""]
+  for _ in 0..5 {
+    bounds = bounds.flat_map(bound => "03.eE+-".char_list().map(c => "{bound}{c}"))
+    for bound in bounds {
+      loaded = parse("{ping}  n decimal {bound}..{bound}") catch _ { continue }
+      parameter = loaded.entries[0].parameters[0]
+      expect parameter.read(bound) == parameter.low
+      expect bound.replace(".", "").to_int() == Int(parameter.low)
+    }
+  }
+}
+
 test "no line makes the reader panic" (line: Text) {
   _ = mistake(each("", ping, ping + "  n decimal ", ping + "  n choice ") + line)
 }
