@@ -43,7 +43,7 @@ indented below it. src/dictionary/commands.txt is the built-in one.
 - The modes are `safe`, `detumble`, `nominal`, `science` and `maneuver`, or `any`. The flags are
   `hazardous` and `retired`.
 - A range includes both ends, and may be followed by a unit. A decimal has as many places as its
-  bounds are written with.
+  bounds are written with, so they can't have an exponent.
 - `does` says what the simulated craft does: `enter MODE`, `on DEVICE`, `off DEVICE`, `deploy PART`,
   `burn` (for as many seconds as the first parameter says), `capture`, `downlink`, `reboot` or
   `report`. The devices are `transmitter`, `camera`, `heater`, `wheels` and `gps`, and the parts are

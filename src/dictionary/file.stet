@@ -21,6 +21,7 @@ pub table Problem     | message: LogLine {
   bad_parameter       | "expected a name, and then int RANGE, decimal RANGE or choice NAMES"
   bad_range           | "expected LOW..HIGH, with LOW no higher than HIGH and both within 32 bits"
   bad_places          | "an int has no decimal places, and a decimal's bounds have the same number"
+  bad_exponent        | "a decimal's bounds show its places, so they can't have an exponent"
   repeated_choice     | "two choices have the same name"
   repeated_parameter  | "the command already has a parameter with this name"
   too_many_parameters | "a frame has room for only 255 parameters"
@@ -129,6 +130,10 @@ fn set_effect(edit entry: Entry, words: [Str]) {
 // The bounds say how many places the number has, so 0.0..1.0 goes in tenths.
 fn parse_number(name: Str, is_whole: Bool, range: Str, unit: Str) -> Parameter {
   (low_text, some(high_text)) = range.cut_text("..") else fail Problem.bad_range
+  if not is_whole and range.find_in(numeral.exponent_marks) is not none {
+    fail Problem.bad_exponent
+  }
+
   places = decimal.Places.of(count_places(low_text)) else fail Problem.bad_range
   if count_places(high_text) != places or is_whole != (places == 0) { fail Problem.bad_places }
 

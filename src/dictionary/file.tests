@@ -59,7 +59,8 @@ expect mistake(ping + "  n " + each("int 0.0..1.0", "decimal 0..1", "decimal 0.1
   == (2, :bad_places)
 
 test "an exponent's digit isn't taken for a decimal place" {
-  expect mistake(ping + "  n decimal 1.5e3..2.5e3")?.0 == 2
+  expect mistake(ping + "  n decimal " + each("1.5e3..2.5e3", "0.00..1.0E1")) == (2, :bad_exponent)
+  expect parse(ping + "  n int 0..1e3").entries[0].parameters[0].high == 1000
 }
 
 expect mistake(ping + "  n choice on off ON") == (2, :repeated_choice)

@@ -5,7 +5,7 @@ pub module
 import decimal { Places }
 
 const max_exponent_digits = 3
-const exponent_marks = ascii_set("eE")
+internal const exponent_marks = ascii_set("eE")
 
 // No count in an i32 is further from 0 than this.
 const max_magnitude = 1 << 31
