@@ -66,6 +66,10 @@ test "an exponent's digit isn't taken for a decimal place" {
 expect mistake(ping + "  n choice on off ON") == (2, :repeated_choice)
 expect mistake(ping + "  n int 0..1\n  n choice a") == (3, :repeated_parameter)
 
+test "the words of a comment don't become choices" {
+  expect mistake(ping + "  nozzle choice fore aft # never up")?.0 == 2
+}
+
 // What a team means by a command, from which the test writes the dictionary's text.
 data Draft { modes: (Mode, List<Mode>), flags: List<Flag>, ranges: Ranges }
 type Flag = hazardous | retired
