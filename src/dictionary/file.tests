@@ -129,6 +129,14 @@ test "however a decimal's bound is spelled, it's refused or sent as its digits w
   }
 }
 
+test "a comment after any kind of indented line is refused, and one on its own line isn't" {
+  line = each("n int 0..1", "n decimal 0.0..1.0 m per s", "n choice a c#", "does report")
+  comment = each("#", "#note", "# two words", "## 5")
+  space = each(" ", "\t")
+  expect mistake("{ping}  {line}{space}{comment}")?.0 == 2
+  expect parse("{ping}  {line}\n{space}{comment}").entries == parse("{ping}  {line}").entries
+}
+
 test "no line makes the reader panic" (line: Text) {
   _ = mistake(each("", ping, ping + "  n decimal ", ping + "  n choice ") + line)
 }
