@@ -37,7 +37,8 @@
 - A choice is typed in full, in either case. Parameters have no defaults.
 - The picker also lists commands that the current mode doesn't allow, and marks them.
 - One mistake in a dictionary stops the program from starting, with the line's number. Opcodes and
-  names are unique, counting those of retired commands. A command has at most 255 parameters.
+  names are unique, counting those of retired commands. A command has at most 255 parameters. No choice
+  or word of a unit may begin with `#`, since it could be a comment.
 - The program doesn't start if it can't write the log. If saving fails later, commands still go out, a
   warning shows, and it tries again each second. What's still unsaved at the end is printed, and the
   exit code is 1. A file that another program has locked counts as a failure, and holds up no key.

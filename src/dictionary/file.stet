@@ -18,6 +18,7 @@ pub table Problem     | message: LogLine {
   repeated_opcode     | "an earlier command has this opcode"
   repeated_name       | "an earlier command has this name"
   no_heading          | "an indented line needs a command above it"
+  trailing_comment    | "a comment needs a line to itself"
   bad_parameter       | "expected a name, and then int RANGE, decimal RANGE or choice NAMES"
   bad_range           | "expected LOW..HIGH, with LOW no higher than HIGH and both within 32 bits"
   bad_places          | "an int has no decimal places, and a decimal's bounds have the same number"
@@ -102,6 +103,9 @@ fn parse_modes(text: Str) -> List<Mode> {
 
 // Adds what an indented line says to the entry above it.
 fn parse_detail(edit entry: Entry, words: [Str]) {
+  // Its words would otherwise pass for more choices, or for a unit.
+  if words.any(word => word.starts_with("#")) { fail Problem.trailing_comment }
+
   parameter = match words {
     ["does", ..] => return set_effect(edit entry, words[1..])
     [name, "int" | "decimal", range, ..] => {

@@ -67,7 +67,7 @@ expect mistake(ping + "  n choice on off ON") == (2, :repeated_choice)
 expect mistake(ping + "  n int 0..1\n  n choice a") == (3, :repeated_parameter)
 
 test "the words of a comment don't become choices" {
-  expect mistake(ping + "  nozzle choice fore aft # never up")?.0 == 2
+  expect mistake(ping + "  nozzle choice fore aft # never up") == (2, :trailing_comment)
 }
 
 // What a team means by a command, from which the test writes the dictionary's text.
@@ -133,7 +133,7 @@ test "a comment after any kind of indented line is refused, and one on its own l
   line = each("n int 0..1", "n decimal 0.0..1.0 m per s", "n choice a c#", "does report")
   comment = each("#", "#note", "# two words", "## 5")
   space = each(" ", "\t")
-  expect mistake("{ping}  {line}{space}{comment}")?.0 == 2
+  expect mistake("{ping}  {line}{space}{comment}") == (2, :trailing_comment)
   expect parse("{ping}  {line}\n{space}{comment}").entries == parse("{ping}  {line}").entries
 }
 
