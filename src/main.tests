@@ -164,14 +164,27 @@ test "each time that saving fails, it catches up within a second of there being 
   expect exit_code == 0
 }
 
+fn stop_in_each_way(time: Duration) {
+  match each("Ctrl-Q", "Ctrl-C", "SIGTERM") {
+    "Ctrl-Q" => Stdin.after(time, quit)
+    "Ctrl-C" => Stdin.after(time, "\x03")
+    else => Signals.after(time, :term)
+  }
+}
+
+test "the log says that an arming ended with its session, however the program is stopped" {
+  run_as_written()
+  Stdin.after(1200ms, "obc_reboot\r\r")
+  stop_in_each_way(3500ms)
+  _ = main()
+  expect logged("uplink.log")[1..]
+    == ["T+0:00:01 ARMED OBC_REBOOT", "T+0:00:03 DISARMED OBC_REBOOT: the session ended"]
+}
+
 test "what's unsaved is tried once more, however the program is stopped" {
   run_as_written()
   Stdin.after(1200ms, "obc_ping\r\r")
-  match each("Ctrl-Q", "Ctrl-C", "SIGTERM") {
-    "Ctrl-Q" => Stdin.after(1500ms, quit)
-    "Ctrl-C" => Stdin.after(1500ms, "\x03")
-    else => Signals.after(1500ms, :term)
-  }
+  stop_in_each_way(1500ms)
 
   // The room comes back too late for a retry.
   Fs.free_bytes = 60

@@ -166,6 +166,15 @@ test "any other command cancels the arming, even one that can't be read" {
   expect mission.last_line() == "REFUSED {burn_summary}: {reason}"
 }
 
+test "arming the same command again isn't logged as another command" {
+  var mission = armed_mission()
+  mission.arm(typed("PROP_FIRE_THRUSTER 1.50 AFT"), 1s)
+  expect mission.lines()[5..] == [
+    "T+0:00:01 DISARMED {burn_summary}: the operator asked to arm it again",
+    "T+0:00:01 ARMED {burn_summary}",
+  ]
+}
+
 test "the operator can disarm" {
   var mission = armed_mission()
   mission.disarm(1s)
