@@ -238,6 +238,41 @@ test "exactly the frames that the spec allows go out" (steps: List<(Pause, Step)
   }
 }
 
+test "each arming ends in its own frame, or in one line with the true cause" (
+  steps: List<(Pause, Sample, Bool)>,
+) {
+  var mission = after_sending(["MODE_NOMINAL", "MODE_MANEUVER"]), now = 0s
+  var armed: Sample? = Sample.short_burn
+  mission.arm(typed(Sample.short_burn.line), now)
+  for (pause, sample, is_arming) in steps {
+    now += pause * 1s
+    (old_lines, old_frames) = (mission.log.size, mission.replies.size)
+    if is_arming {
+      mission.arm(typed(sample.line), now)
+    } else {
+      mission.send(typed(sample.line), now)
+    }
+
+    var expected = List<Text>()
+    if armed is some(earlier) {
+      start = "DISARMED {typed(earlier.line).summary()}"
+      if pause >= 10 {
+        expected.push("{start}: the window closed")
+      } else if sample != earlier {
+        expected.push("{start}: another command came in between")
+      } else if is_arming {
+        expected.push("{start}: the operator asked to arm it again")
+      } else if mission.replies.size == old_frames {
+        expected.push("{start}: its execution was refused")
+      }
+    }
+
+    lines = mission.log[old_lines..].map(record => record.event.line())
+    expect lines.filter(line => line.starts_with("DISARMED")) == expected
+    armed = if mission.last_line().starts_with("ARMED") { sample } else { none }
+  }
+}
+
 test "text that isn't a value is named first, then the mode, and then a value that's out of range" {
   (line, reason) = each(
     ("ADCS_MAGNETOMETER_X_CALIBRATE 5001 1.0005", "scale must be in steps of 0.001"),
