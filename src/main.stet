@@ -114,15 +114,16 @@ fn run(options: Options) -> ui.Ending {
 
   var app = App.new(load_dictionary(options)), log = open_log(options)
   ending = run_on_screen(edit app, edit log) catch e {
-    finish_log(app, edit log)
+    finish_log(edit app, edit log)
     fail Failure { message: "can't use the terminal: {e}" }
   }
 
-  finish_log(app, edit log)
+  finish_log(edit app, edit log)
   ending
 }
 
-fn finish_log(app: App, edit log: LogFile) {
+fn finish_log(edit app: App, edit log: LogFile) {
+  app.end()
   log.catch_up(app.mission.log)
   if log.problem is some(problem) {
     Console.print(log.unsaved(app.mission.log).trim_end())

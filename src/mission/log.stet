@@ -22,8 +22,10 @@ pub type Event =
 pub table Cause | message: Str {
   expired       | "the window closed"
   other_command | "another command came in between"
+  rearming      | "the operator asked to arm it again"
   refusal       | "its execution was refused"
   operator      | "the operator disarmed it"
+  session_end   | "the session ended"
 }
 
 pub fn Record.line(self) -> Text { "{clock_text(@time)} {@event.line()}" }

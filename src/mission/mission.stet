@@ -106,7 +106,8 @@ pub fn Mission.arm(edit self, order: Order, now: Duration) {
 
   @advance(now)
   @gate.disarm()
-  @record_disarming(@armed_summary.take(), :other_command)
+  armed = @armed_summary.take()
+  @record_disarming(armed, if armed == order.summary() { :rearming } else { :other_command })
   @gate.arm(@dictionary, order.command(), @craft.mode, now) catch refusal {
     return @refuse(order, refusal)
   }
@@ -121,6 +122,12 @@ pub fn Mission.disarm(edit self, now: Duration) {
   @advance(now)
   @gate.disarm()
   @record_disarming(@armed_summary.take(), :operator)
+}
+
+// Ends any arming, so that the log doesn't stop with one still open.
+pub fn Mission.end(edit self) {
+  @gate.disarm()
+  @record_disarming(@armed_summary.take(), :session_end)
 }
 
 // Sends the order or refuses it. The last record in the log says how it ended.

@@ -25,6 +25,8 @@ pub fn App.new(take dictionary: Dictionary) -> App {
   App { search: Search.new(dictionary), mission: Mission.new(dictionary) }
 }
 
+pub fn App.end(edit self) { @mission.end() }
+
 // This runs again after every key or timer, so it changes the state only inside handlers. `now` is
 // the time since the session began.
 pub fn show(edit app: App, now: Duration) {
