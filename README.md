@@ -91,8 +91,8 @@ a choice as its position, from 0.
 - Records count as saved only once a write to the file has succeeded.
 
 **The craft**
-- While time passes, a low battery puts it in safe mode with everything off, and nothing else changes
-  its mode.
+- After time has passed, a craft whose battery is low is in safe mode with everything off. Apart from
+  a command, only a low battery changes its mode.
 
 ### Where the proofs stop
 They start from the loaded dictionary and the text in the form, and end at the frame's bytes and the

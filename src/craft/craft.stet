@@ -40,6 +40,8 @@ pub fn Craft.advance(edit self, now: Duration) -> Duration? {
   // A low battery leaves it in safe mode with everything off, and nothing else changes its mode.
   claim if @second > old @second and @battery.is_low() { @mode == :safe and @powered.is_empty() }
   claim @mode == if result is none { old @mode } else { :safe }
+  claim (result is not none) == (Craft.enter_safe_mode called)
+  claim before Craft.enter_safe_mode(craft) { craft.battery.is_low() }
 
   var fell_back: Duration? = none
   while @second < now.seconds() {
