@@ -65,6 +65,8 @@ a choice as its position, from 0.
 - A hazardous command reaches it only by Ctrl-X, and only if the same command, with the same values,
   was armed less than 10 seconds before. Sending or arming anything cancels the earlier arming, even if
   that's refused, so one arming can't fire twice.
+- Only Enter in the form arms a command. What's armed or sent is the form's command, with the text
+  that's in its fields.
 - An order that meets those conditions is sent, once. One that's legal and hazardous is armed when
   that's asked for, and arming sends no frame.
 - The time of a key is read as the key is handled, and not at the last tick. It comes from a clock
@@ -85,10 +87,11 @@ a choice as its position, from 0.
 **The log**
 - Each attempt to send adds either a refusal, or one SENT record with the exact bytes that the craft
   received. That record has the number that's in those bytes, and the dictionary's names for their
-  command and parameters, with their values. Nothing else adds a SENT record, and nothing is ever taken
-  out of the log in memory.
+  command and parameters, with their values. Nothing else adds a SENT record, and no key or tick takes
+  anything out of the log in memory.
 - A check that refuses a command names a condition that the command really breaks.
-- Records count as saved only once a write to the file has succeeded.
+- Records count as saved only once a write to the file has succeeded. The screen never waits for the
+  file's lock.
 
 **The craft**
 - After time has passed, a craft whose battery is low is in safe mode with everything off. Apart from

@@ -76,9 +76,13 @@ fn run_on_screen(edit app: App, edit log: LogFile) -> ui.Ending {
   options = ui.Options { uses_alt: false, uses_mouse: false }
   (ending, received) = terminal.full_screen(time_to_stop, screen => with ScreenIo = screen.io() {
     // Undoing an event after a panic would bring back an arming that had been used.
-    ui.run_without_undo(options, (edit provider) => with ui.View = edit provider {
-      show_now(edit app, start_nanos)
-      keep_log(app, edit log)
+    ui.run_without_undo(options, (edit provider) => {
+      claim after show_now returned _ { keep_log called }
+
+      with ui.View = edit provider {
+        show_now(edit app, start_nanos)
+        keep_log(app, edit log)
+      }
     })
   })
 

@@ -23,6 +23,15 @@ pub fn Form.new(take entry: Entry) -> Form { Form { order: Order.blank(entry) } 
 pub fn show(edit form: Form, edit mission: Mission, now: Duration) {
   proved require mission.dictionary.entries.has(form.order.entry)
 
+  // What's armed or sent is what's in the form.
+  claim every Mission.arm(_, order, _) returned _ { order == form.order }
+  claim every Mission.send(_, order, _) returned _ { order == form.order }
+
+  // Only Enter in the form arms.
+  claim before Mission.arm(_, _, _) {
+    ui.text_input returned true or ui.is_pressed(:enter, :plain, _) returned true
+  }
+
   is_hazardous = form.order.entry.is_hazardous
   title = copy form.order.entry.name
   ui.panel(title, width: :fill, height: :fill, () => {
@@ -32,9 +41,7 @@ pub fn show(edit form: Form, edit mission: Mission, now: Duration) {
     if fields(edit form) {
       if is_hazardous { mission.arm(form.order, now) } else { mission.send(form.order, now) }
       form.verdict = mission.log.last()?.event
-    }
-
-    if is_hazardous and ui.is_pressed(:char('x'), mods: :ctrl) {
+    } else if is_hazardous and ui.is_pressed(:char('x'), mods: :ctrl) {
       mission.send(form.order, now)
       form.verdict = mission.log.last()?.event
     }

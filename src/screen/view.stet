@@ -42,6 +42,16 @@ pub fn show(edit app: App, now: Duration) {
     not order.entry.is_hazardous or last ui.is_pressed(:char('x'), :ctrl, _) returned true
   }
 
+  // No one key both arms a command and fires it.
+  claim Mission.arm never called or Mission.send never called
+
+  // Every order comes from the form.
+  claim never uses Mission.arm except [command_form.show]
+  claim never uses Mission.send except [command_form.show]
+
+  // The mission isn't swapped for a new or an earlier one, which would lose records.
+  claim (old app.mission.log).is_prefix_of(app.mission.log)
+
   if ui.every("tick", tick) { app.mission.advance(now) }
 
   ui.row(height: :weighted(6), () => {
