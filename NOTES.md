@@ -47,7 +47,8 @@
 - The log also has armings and why they ended, the craft's results, and its falls back to safe mode.
   Its times count from the start of the session. Like the craft, they run on while the computer sleeps.
 - Each session starts with a new craft, and with frame 1. After 65535 the sequence goes on from 0.
-- The link is instant and loses nothing, and a burn or a deployment is over at once.
+- The link is instant and loses nothing, and a burn or a deployment is over at once. A burn uses
+  the fuel for a whole number of milliseconds, rounded up.
 - A legal command can still fail on board, as a capture does with the camera off. That's a result,
   and not a refusal.
 - Entering safe mode switches every device off. Below 20% of its battery, the craft won't leave safe

@@ -20,6 +20,12 @@ expect nozzle().read(each("", "a", "1")) is none
 expect duration().show(15) == "1.5 s" and nozzle().show(1) == "aft"
 expect duration().range_text() == "0.1 to 30.0 s" and nozzle().range_text() == "fore/aft"
 
+test "a burn is rounded up to a whole millisecond, so that none is free" {
+  fine = Parameter { name: "t", low: 0, high: 100, notation: :number(4, "s") }
+  (value, milliseconds) = each((0, 0), (1, 1), (10, 1), (11, 2))
+  expect fine.milliseconds(i32(value)) == milliseconds
+}
+
 test "a number reads back as it was written" (value: i32, places: decimal.Places) {
   parameter = Parameter { name: "n", low: 0, high: 0, notation: :number(places, "") }
   expect parameter.read(parameter.write(value)) == value

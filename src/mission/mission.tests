@@ -31,6 +31,13 @@ test "a frame and its result are logged" {
   ]
 }
 
+test "a record has the exact time of its order, and its line has the second that had begun" {
+  var mission = after_sending([])
+  mission.send(typed("OBC_PING"), 1999ms)
+  expect mission.log.map(record => record.time) == [1999ms, 1999ms]
+  expect mission.lines()[0].starts_with("T+0:00:01 ")
+}
+
 const brackets = ascii_set("[]")
 
 // This reads the line as a person would, with README.md's table, and with none of the program's

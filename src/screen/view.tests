@@ -351,3 +351,21 @@ test "a field shows all that's in it, or else a mark" (name_width: Width, typed_
     expect row.contains("…7777777777")
   }
 }
+
+test "a field's range is red just when its text would be refused" {
+  (typed, is_red) = each(
+    ("", false),
+    ("10", false),
+    ("3600", false),
+    ("9", true),
+    ("3601", true),
+    ("30.5", true),
+    ("x", true),
+  )
+
+  var operator = Operator.new()
+  _ = operator.press("obc_set_watchdog\r{typed}")
+  runs = operator.render().runs().flat_map(row => copy row)
+  range = runs.first_where(run => run.text.contains("10 to 3600 s")) else panic("there's no range")
+  expect (range.style == styles.bad) == is_red
+}
