@@ -4,6 +4,15 @@
 - **Should a number with an exponent of four or more digits, such as `1e0001`, be accepted?** It's
   refused even if it's in range and in step. None of the other reasons is true of it then, so it gets
   `NAME must have an exponent of at most 3 digits`.
+- **Should a dictionary be refused if a command `does burn` or `does deploy` but isn't `hazardous`?**
+  Only the flag decides today, so such a command goes out on Enter with no arming. The built-in
+  dictionary has none.
+- **Should a line in the log say which session it's from?** Consoles that share a file mix their
+  lines, and each counts its frames from 1 and its times from 0. So their frames can't be told apart,
+  from each other or from a line that a retry repeated. Giving each its own `--log` avoids that.
+- **Should the log be written in the background?** It's written before the screen shows a record, so a
+  disk that stalls holds up the keys, and a key's time is when it's handled. In the background, a crash
+  could lose lines that had been shown.
 
 ## Rules that must always hold
 1. A command goes out only if every parameter is within its dictionary range, and the craft is at
@@ -34,7 +43,8 @@
 - Text that isn't a number gets `NAME must be a number, with no unit`.
 - Any other number outside the range, however large, is told the range. So is a field that's empty or
   has only spaces, and a wrong choice is told the choices.
-- A choice is typed in full, in either case. Parameters have no defaults.
+- A choice is typed in full, with A to Z in either case. Parameters have no defaults.
+- A field shows up to 21 columns of its text. If there's more, it has `…` in front.
 - The picker also lists commands that the current mode doesn't allow, and marks them.
 - One mistake in a dictionary stops the program from starting, with the line's number. Opcodes and
   names are unique, counting those of retired commands. A command has at most 255 parameters. No choice
@@ -43,7 +53,7 @@
   warning shows, and it tries again each second. What's still unsaved at the end is printed, and the
   exit code is 1. A file that another program has locked counts as a failure, and holds up no key.
 - If a save fails and the disk won't take back what was written either, the retry repeats those lines
-  in the file. A frame's number shows that it's the same frame.
+  in the file. Within a session, a frame's number shows that it's the same frame.
 - The log also has armings and why they ended, the craft's results, and its falls back to safe mode.
   Its times count from the start of the session. Like the craft, they run on while the computer sleeps.
 - Each session starts with a new craft, and with frame 1. After 65535 the sequence goes on from 0.

@@ -94,8 +94,8 @@ a choice as its position, from 0.
   file's lock.
 
 **The craft**
-- After time has passed, a craft whose battery is low is in safe mode with everything off. Apart from
-  a command, only a low battery changes its mode.
+- After time has passed, a craft whose battery is low is in safe mode with everything off. While time
+  passes, only a low battery changes its mode.
 
 ### Where the proofs stop
 They start from the loaded dictionary and the text in the form, and end at the frame's bytes and the
@@ -109,6 +109,7 @@ These are only tested:
   screen, including the banner.
 - Writing a value as text, and turning a record into its line.
 - The words of a refusal, including which condition a number that can't be read is told.
+- That the session's times all count from the same start.
 - That the log says when and why an arming ended.
 - That the file gets every line in order, on a failing disk or one that several consoles share, and that
   saving is tried again each second.
