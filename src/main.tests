@@ -212,3 +212,61 @@ test "while another program holds the log's lock, Ctrl-X still fires within the 
   expect exit_code == 0
   expect logged("uplink.log").last() == "T+0:00:10 DONE #1 OBC_REBOOT: restarted in safe mode"
 }
+
+// Checks that the console won't start with this dictionary, and names this line and reason.
+fn expect_refusal(dictionary: Str, number: Int, reason: Str) {
+  run_as_written()
+  io.save("team.txt", dictionary)
+  Env.arguments = ["--dictionary", "team.txt"]
+  Stdin.after(1s, quit)
+  expect main() == 1
+  expect Log.lines == ["console: line {number} of the dictionary: {reason}"]
+}
+
+// Types the keys in a session with this dictionary. Returns what's logged, without the times.
+fn rehearse(dictionary: Str, keys: Str) -> List<Text> {
+  run_as_written()
+  io.save("team.txt", dictionary)
+  Env.arguments = ["--dictionary", "team.txt"]
+  Stdin.after(500ms, keys)
+  Stdin.after(900ms, quit)
+  expect main() == 0
+  io.read_text("uplink.log").lines()[1..].map(line => copy line.trim_prefix("T+0:00:00 "))
+}
+
+fn fire_dictionary(flags: Str) -> Text {
+  "0x0301 | FIRE | any | {flags} | Fire\n  duration decimal 0.1..30.0 s\n  does burn\n"
+}
+
+fn boom_dictionary(flags: Str) -> Text {
+  """
+    0x0001 | PING | any | | Ask
+    0x0203 | BOOM | any | {flags} | Release the boom
+      does deploy boom
+    """
+}
+
+test "it doesn't start if a burn or a deployment isn't hazardous, even a retired one" {
+  dictionary = each(fire_dictionary(""), boom_dictionary(""), boom_dictionary("retired"))
+  expect_refusal(dictionary, 3, "a command that burns or deploys must be hazardous")
+}
+
+test "a team's hazardous burn is only armed by Enter, and fires at Ctrl-X" {
+  (key, outcome) = each(
+    ("", "DISARMED FIRE duration=1.5: the session ended"),
+    ("\x18", "SENT #1 FIRE duration=1.5 [eb9000010301010000000f35f9e061]"),
+  )
+
+  expect rehearse(fire_dictionary("hazardous"), "\r1.5\r{key}")[..2]
+    == ["ARMED FIRE duration=1.5", outcome]
+}
+
+test "a deployment that's hazardous and retired loads, and isn't offered" {
+  expect rehearse(boom_dictionary("hazardous retired"), "").is_empty()
+  expect Stdout.out.contains("PING") and not Stdout.out.contains("BOOM")
+}
+
+test "a reboot that isn't marked hazardous needs no arming" {
+  expect rehearse("0x0003 | REBOOT | any | | Restart\n  does reboot\n", "\r\r")
+    == ["SENT #1 REBOOT [eb900001000300123c0f76]", "DONE #1 REBOOT: restarted in safe mode"]
+}
