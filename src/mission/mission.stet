@@ -28,6 +28,8 @@ pub type Mission {
   // Only sending adds a reply or a SENT line.
   claim every method except [send, uplink] { @replies == old @replies }
   claim every method except [send, uplink, record] { sent_count(@log) == sent_count(old @log) }
+  // Nothing else burns propellant or deploys a part.
+  claim every method except [send, uplink] { is_unspent(@craft, old @craft) }
   // Frames are numbered from 1, and after 65535 they go on from 0.
   claim every at, reply in @replies { reply.sequence == (at + 1) % 65536 }
   claim @next_sequence == (@replies.size + 1) % 65536
@@ -51,6 +53,12 @@ fn mode_at(craft: Craft, now: Duration) -> Mode {
 }
 
 spec fn sent_count(log: [Record]) -> Int { log.count(record => record.event is :sent(_, _, _)) }
+
+// The thruster hasn't fired since then, and nothing has been deployed.
+spec fn is_unspent(craft: Craft, earlier: Craft) -> Bool {
+  craft.propellant_milligrams == earlier.propellant_milligrams
+    and identical(craft.deployed, earlier.deployed)
+}
 
 // These are the dictionary's words for this command and its values.
 spec fn is_worded(words: Str, command: Command, dictionary: Dictionary) -> Bool {
@@ -152,6 +160,13 @@ pub fn Mission.send(edit self, order: Order, now: Duration) {
       (Craft.receive called)
         == gate.may_go_out(@dictionary, old @gate.armed, command, mode_at(old @craft, now), now)
     }
+  }
+
+  // Whatever the dictionary says, only an order that was armed burns propellant or deploys a part.
+  claim if not is_unspent(@craft, old @craft) {
+    old @gate.armed is some(arming)
+      and asks_for(order, arming.command)
+      and gate.is_armed(old @gate.armed, arming.command, now)
   }
 
   claim Craft.receive.calls.size <= 1
