@@ -4,9 +4,6 @@
 - **Should a number with an exponent of four or more digits, such as `1e0001`, be accepted?** It's
   refused even if it's in range and in step. None of the other reasons is true of it then, so it gets
   `NAME must have an exponent of at most 3 digits`.
-- **Should a dictionary be refused if a command `does burn` or `does deploy` but isn't `hazardous`?**
-  Only the flag decides today, so such a command goes out on Enter with no arming. The built-in
-  dictionary has none.
 - **Should a line in the log say which session it's from?** Consoles that share a file mix their
   lines, and each counts its frames from 1 and its times from 0. So their frames can't be told apart,
   from each other or from a line that a retry repeated. Giving each its own `--log` avoids that.
@@ -31,6 +28,8 @@
    that the value already meets.
 8. A number is never rounded to make it go out.
 9. Arming sends no frame. The console holds the arming, and only the execution goes out.
+10. Whatever dictionary is loaded, the thruster never fires and nothing is deployed unless that
+    command was armed first.
 
 ## Other rules
 - A command has to be legal when it's armed, and again when it's executed. A refused execution uses

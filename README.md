@@ -41,7 +41,8 @@ indented below it. src/dictionary/commands.txt is the built-in one.
       does burn
 
 - The modes are `safe`, `detumble`, `nominal`, `science` and `maneuver`, or `any`. The flags are
-  `hazardous` and `retired`.
+  `hazardous` and `retired`. A command that burns or deploys must be `hazardous`, even if it's retired.
+  For any other, including a reboot, the flag alone decides whether it has to be armed.
 - A range includes both ends, and may be followed by a unit. A decimal has as many places as its
   bounds are written with, so they can't have an exponent.
 - `does` says what the simulated craft does: `enter MODE`, `on DEVICE`, `off DEVICE`, `deploy PART`,
@@ -65,6 +66,8 @@ a choice as its position, from 0.
 - A hazardous command reaches it only by Ctrl-X, and only if the same command, with the same values,
   was armed less than 10 seconds before. Sending or arming anything cancels the earlier arming, even if
   that's refused, so one arming can't fire twice.
+- Whatever dictionary is loaded, the craft burns propellant or deploys a part only at an order that
+  was armed in that way.
 - Only Enter in the form arms a command. What's armed or sent is the form's command, with the text
   that's in its fields.
 - An order that meets those conditions is sent, once. One that's legal and hazardous is armed when

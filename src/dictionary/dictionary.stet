@@ -21,7 +21,7 @@ pub data Entry {
   parameters: Parameters = [],
   // With none, the craft only acknowledges the command.
   effect: Effect? = none,
-}
+} where is_hazardous or not (effect is some(chosen) and chosen.needs_arming())
 
 pub fn Entry.modes_text(self) -> Text { @modes.map(mode => mode.name).join("/") }
 

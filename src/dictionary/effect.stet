@@ -19,6 +19,9 @@ pub type Effect =
   | reboot
   | report
 
+// A command with such an effect has to be hazardous. For any other, that's the team's choice.
+pub fn Effect.needs_arming(self) -> Bool { self is :burn | :deploy(_) }
+
 // Reads the words that follow `does` in a dictionary.
 internal fn parse(words: [Str]) -> Effect? {
   match words {

@@ -29,6 +29,7 @@ pub table Problem     | message: LogLine {
   bad_effect          | "the simulated craft has no such effect"
   repeated_effect     | "the command already has an effect"
   bad_burn            | "a burn needs a first parameter above it, with the unit s and no negative values"
+  unmarked_hazard     | "a command that burns or deploys must be hazardous"
 }
 
 const builtin_text: Str = embed "commands.txt"
@@ -123,6 +124,7 @@ fn parse_detail(edit entry: Entry, words: [Str]) {
 fn set_effect(edit entry: Entry, words: [Str]) {
   if entry.effect is not none { fail Problem.repeated_effect }
   chosen = effect.parse(words) else fail Problem.bad_effect
+  if chosen.needs_arming() and not entry.is_hazardous { fail Problem.unmarked_hazard }
   if chosen is :burn {
     duration = entry.parameters.first() else fail Problem.bad_burn
     if duration.milliseconds(duration.low) is none { fail Problem.bad_burn }

@@ -152,9 +152,28 @@ expect mistake(ping + "  does " + each("", "fly", "on toaster", "reboot now")) =
 expect mistake(ping + "  does report\n  does reboot") == (3, :repeated_effect)
 
 test "a burn needs a duration in seconds" {
-  expect mistake(ping + "  t int 1..5 s\n  does burn") is none
+  fire = "0x0301 | FIRE | any | hazardous | Fire\n"
+  expect mistake(fire + "  t int 1..5 s\n  does burn") is none
   first = each("", "  t int 1..5 ms", "  t int -1..5 s", "  t choice a")
-  expect mistake(ping + first + "\n  does burn") == (3, :bad_burn)
+  expect mistake(fire + first + "\n  does burn") == (3, :bad_burn)
+}
+
+test "only a burn or a deployment has to be hazardous" {
+  (words, is_dangerous) = each(
+    ("burn", true),
+    ("deploy {each("antenna", "panels", "boom")}", true),
+    ("enter {each(Mode.all).name}", false),
+    ("{each("on", "off")} heater", false),
+    (each("capture", "downlink", "reboot", "report"), false),
+  )
+
+  flags = each("", "retired", "hazardous", "retired hazardous")
+  text = "0x1 | A | any | {flags} |\n  t int 1..5 s\n  does {words}\n  n int 0..1"
+  if is_dangerous and not flags.contains("hazardous") {
+    expect mistake(text) == (3, :unmarked_hazard)
+  } else {
+    expect parse(text).entries[0].is_hazardous == flags.contains("hazardous")
+  }
 }
 
 test "a byte-order mark from a Windows editor is skipped" {

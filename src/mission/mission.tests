@@ -46,7 +46,7 @@ test "a SENT line's number and words are what its bytes say, for every built-in 
   is_low = each(true, false)
   var dictionary = Dictionary.new()
   for entry in file.builtin().entries {
-    dictionary.add(Entry { ..entry, modes: Mode.all, is_hazardous: false, is_retired: false })
+    dictionary.add(Entry { ..entry, modes: Mode.all, is_retired: false })
   }
 
   var mission = Mission.new(dictionary)
@@ -54,7 +54,9 @@ test "a SENT line's number and words are what its bytes say, for every built-in 
     values = entry.parameters.map(
       each_one => each_one.write(if is_low { each_one.low } else { each_one.high })
     )
-    mission.send(Order { entry, typed: values }, 0s)
+    order = Order { entry, typed: values }
+    if entry.is_hazardous { mission.arm(order, 0s) }
+    mission.send(order, 0s)
     line = mission.log[mission.log.size - 2].line()
     words = line.words().list()
     bytes =
