@@ -270,3 +270,56 @@ test "a reboot that isn't marked hazardous needs no arming" {
   expect rehearse("0x0003 | REBOOT | any | | Restart\n  does reboot\n", "\r\r")
     == ["SENT #1 REBOOT [eb900001000300123c0f76]", "DONE #1 REBOOT: restarted in safe mode"]
 }
+
+const builtin_text: Str = embed "dictionary/commands.txt"
+const commented_out = "the heading above this line is commented out"
+
+// Returns the built-in dictionary, with these lines commented out.
+fn builtin_without(numbers: [Int]) -> Text {
+  var text = ""
+  for index, line in builtin_text.lines() {
+    text.add(if numbers.has(index + 1) { "# {line}\n" } else { "{line}\n" })
+  }
+
+  text
+}
+
+test "it doesn't start if an effect is left under a heading that's commented out" {
+  expect builtin_text.lines()[212].contains("| EPS_HARD_RESET |")
+  expect_refusal(builtin_without([213]), 214, commented_out)
+}
+
+test "nor if a parameter is, whether or not the comment is indented" {
+  dictionary = """
+    0x0001 | PING | any | | Ask
+    {each("", "  ")}#0x0002 | SET_POWER | any | | Set the power
+
+    # in watts
+      level int 0..5
+    """
+
+  expect_refusal(dictionary, 5, commented_out)
+}
+
+test "a command that's commented out whole isn't offered, and the one above it is unchanged" {
+  lines = rehearse(builtin_without([213, 214]), "eps_hard_reset\r\r\x15eps_balance_cells\r\r")
+  expect lines.size == 2 and lines[1] == "DONE #1 EPS_BALANCE_CELLS: acknowledged"
+}
+
+test "commands go out as written around one that's commented out, and a comment with three bars" {
+  dictionary = """
+    0x0001 | PING | any | | Ask
+    # 0x0002 | SET_POWER | any | | Set the power
+    #   level int 0..5
+    0x0003 | SET_RATE | any | | Set the rate
+    # 0 is off | 1 is slow | 5 is usual | 9 is fast
+      rate int 0..9 1/s
+    """
+
+  expect rehearse(dictionary, "ping\r\r\x1bset_rate\r3\r") == [
+    "SENT #1 PING [eb900001000100200a6df4]",
+    "DONE #1 PING: acknowledged",
+    "SENT #2 SET_RATE rate=3 [eb90000200030100000003cee0103f]",
+    "DONE #2 SET_RATE: acknowledged",
+  ]
+}
