@@ -179,3 +179,72 @@ test "only a burn or a deployment has to be hazardous" {
 test "a byte-order mark from a Windows editor is skipped" {
   expect mistake("\u{feff}" + ping) is none
 }
+
+// A command as a team might leave it, with any of its lines commented out.
+data Edited { heading: Marking, details: Details, effect_at: u8? }
+type Details = List<(Filler, Marking)> where it.size <= 3
+
+table Marking | prefix: Str {
+  in_use      | ""
+  spaced      | "# "
+  tight       | "#"
+  indented    | " \t## "
+}
+
+table Filler | text: Str {
+  nothing    | ""
+  blank      | " \n"
+  remark     | "# in watts\n"
+  three_bars | "  # off | slow | usual | fast\n"
+}
+
+// Returns each command's name, with the names of its parameters and its effect.
+fn outline(text: Str) -> List<(Text, List<Text>, Bool)> {
+  parse(text).entries.map(
+    entry => (entry.name, entry.parameters.map(each_one => each_one.name), entry.effect is not none)
+  )
+}
+
+test "whichever lines are commented out, a command has only what's under its own heading" (
+  commands: List<Edited>,
+) {
+  var text = "", expected = List<(Text, List<Text>, Bool)>(), stray_lines = List<Int>()
+  for at, command in commands {
+    text.add("{command.heading.prefix}0x{at} | C{at} | any | | Go\n")
+    var names = List<Text>(), has_effect = false
+    for index, (filler, marking) in command.details {
+      is_effect = command.effect_at is some(place) and place % 3 == index
+      detail = if is_effect { "does reboot" } else { "p{at}_{index} int 0..1" }
+      text.add("{filler.text}{marking.prefix}  {detail}\n")
+      if marking != :in_use { continue }
+
+      if command.heading != :in_use { stray_lines.push(text.count("\n")) }
+      if is_effect { has_effect = true } else { names.push("p{at}_{index}") }
+    }
+
+    if command.heading == :in_use { expected.push(("C{at}", names, has_effect)) }
+  }
+
+  if stray_lines.first() is some(first) {
+    expect mistake(text) is some((number, problem))
+      and number == first
+      and "{problem.message}" == "the heading above this line is commented out"
+  } else {
+    expect outline(text) == expected
+  }
+}
+
+test "commenting out any one built-in heading changes no other command" {
+  lines = builtin_text.lines()
+  all_entries = builtin().entries
+  for at, line in lines {
+    if not line.starts_with("0x") { continue }
+
+    text = lines[..at].join("\n") + "\n# " + lines[at..].join("\n")
+    if lines.get(at + 1) is some(next) and next.starts_with(" ") {
+      expect mistake(text)?.0 == at + 2
+    } else {
+      expect parse(text).entries == all_entries.filter(entry => not line.contains(" {entry.name} "))
+    }
+  }
+}
