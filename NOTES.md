@@ -30,6 +30,7 @@
 9. Arming sends no frame. The console holds the arming, and only the execution goes out.
 10. Whatever dictionary is loaded, the thruster never fires and nothing is deployed unless that
     command was armed first.
+11. A command never takes on a parameter or an effect from under a heading that's commented out.
 
 ## Other rules
 - A command has to be legal when it's armed, and again when it's executed. A refused execution uses

@@ -50,6 +50,10 @@ indented below it. src/dictionary/commands.txt is the built-in one.
   `report`. The devices are `transmitter`, `camera`, `heater`, `wheels` and `gps`, and the parts are
   `antenna`, `panels` and `boom`. Without `does`, the craft only acknowledges the command, as it does
   most of the built-in ones.
+- To take a command out of use, mark it `retired` or comment out all of its lines. A comment with four
+  or more `|` in it counts as a heading that's commented out, whether or not it's indented. It ends the
+  command above it, so a parameter or a `does` between it and the next heading is a mistake. A heading
+  that's deleted outright can't be noticed: the lines that were under it go to the command above.
 
 ## The frame
 Every field is big-endian. A decimal is sent as a count of its last place, so the 1.5 above is 15, and
@@ -106,7 +110,8 @@ records in memory. They don't rule out a panic, which would end the program. Tha
 back is checked at run time.
 
 These are only tested:
-- Reading the dictionary's file, including its modes, flags and ranges.
+- Reading the dictionary's file, including its modes, flags and ranges, and that no command takes
+  lines from under a heading that's commented out.
 - Which names match a search and in what order, and that Enter opens the highlighted one.
 - That each key does what the table above says, that a choice's name is accepted, and drawing the
   screen, including the banner.

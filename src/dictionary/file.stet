@@ -18,6 +18,7 @@ pub table Problem     | message: LogLine {
   repeated_opcode     | "an earlier command has this opcode"
   repeated_name       | "an earlier command has this name"
   no_heading          | "an indented line needs a command above it"
+  commented_heading   | "the heading above this line is commented out"
   trailing_comment    | "a comment needs a line to itself"
   bad_parameter       | "expected a name, and then int RANGE, decimal RANGE or choice NAMES"
   bad_range           | "expected LOW..HIGH, with LOW no higher than HIGH and both within 32 bits"
@@ -33,6 +34,7 @@ pub table Problem     | message: LogLine {
 }
 
 const builtin_text: Str = embed "commands.txt"
+const heading_bars = 4
 const byte_order_mark = "\u{feff}"
 const name_characters = ascii_set_where(c => c is 'A'..='Z' | '0'..='9' | '_')
 
@@ -44,12 +46,26 @@ pub fn builtin() -> Dictionary {
 // One mistake rejects the whole text, since a misspelled flag could hide a hazard.
 pub fn parse(text: Str) -> Dictionary {
   // Each entry, with the number of its first line.
-  var entries = List<(Int, Entry)>()
+  var entries = List<(Int, Entry)>(), is_heading_commented_out = false
   for index, line in text.trim_prefix(byte_order_mark).lines() {
-    if line.is_blank() or line.trim().starts_with("#") { continue }
+    if line.is_blank() { continue }
 
     number = index + 1
-    parse_line(edit entries, number, line) catch problem { fail BadLine { number, problem } }
+    {
+      if line.trim().starts_with("#") {
+        // It may have been a heading, so what follows can't be given to the command above it.
+        if line.count("|") >= heading_bars { is_heading_commented_out = true }
+      } else if line[0].is_space() {
+        if is_heading_commented_out { fail Problem.commented_heading }
+        if entries.is_empty() { fail Problem.no_heading }
+        parse_detail(edit entries[entries.size - 1].1, line.words().list())
+      } else {
+        entries.push((number, parse_heading(line)))
+        is_heading_commented_out = false
+      }
+    } catch problem {
+      fail BadLine { number, problem }
+    }
   }
 
   var dictionary = Dictionary.new()
@@ -65,12 +81,6 @@ pub fn parse(text: Str) -> Dictionary {
   }
 
   dictionary
-}
-
-fn parse_line(edit entries: List<(Int, Entry)>, number: Int, line: Str) {
-  if not line[0].is_space() { return entries.push((number, parse_heading(line))) }
-  if entries.is_empty() { fail Problem.no_heading }
-  parse_detail(edit entries[entries.size - 1].1, line.words().list())
 }
 
 fn parse_heading(line: Str) -> Entry {

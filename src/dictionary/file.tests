@@ -198,7 +198,7 @@ table Filler | text: Str {
   three_bars | "  # off | slow | usual | fast\n"
 }
 
-// Returns each command's name, with the names of its parameters and its effect.
+// Returns each command's name, the names of its parameters, and whether it has an effect.
 fn outline(text: Str) -> List<(Text, List<Text>, Bool)> {
   parse(text).entries.map(
     entry => (entry.name, entry.parameters.map(each_one => each_one.name), entry.effect is not none)
@@ -226,12 +226,17 @@ test "whichever lines are commented out, a command has only what's under its own
   }
 
   if stray_lines.first() is some(first) {
-    expect mistake(text) is some((number, problem))
-      and number == first
-      and "{problem.message}" == "the heading above this line is commented out"
+    expect mistake(text) == (first, :commented_heading)
   } else {
     expect outline(text) == expected
   }
+}
+
+test "it takes four or more bars for a comment to end a command, wherever they are" {
+  bars = each(0..=6)
+  comment = each("#", "  # a ") + each("|", " | b").repeat(bars)
+  expect mistake("{ping}  m int 0..1\n{comment}\n  n int 0..1")
+    == if bars >= 4 { (4, Problem.commented_heading) } else { none }
 }
 
 test "commenting out any one built-in heading changes no other command" {
@@ -242,7 +247,7 @@ test "commenting out any one built-in heading changes no other command" {
 
     text = lines[..at].join("\n") + "\n# " + lines[at..].join("\n")
     if lines.get(at + 1) is some(next) and next.starts_with(" ") {
-      expect mistake(text)?.0 == at + 2
+      expect mistake(text) == (at + 2, :commented_heading)
     } else {
       expect parse(text).entries == all_entries.filter(entry => not line.contains(" {entry.name} "))
     }
