@@ -323,3 +323,15 @@ test "commands go out as written around one that's commented out, and a comment 
     "DONE #2 SET_RATE: acknowledged",
   ]
 }
+
+fn climb_dictionary(range: Str) -> Text { "0x0001 | GO | any | | Climb\n  alt int {range} m\n" }
+
+test "it doesn't start if a bound has a space in it" {
+  reason = "a bound can't have a space in it, and a unit can't begin with a number on its own"
+  expect_refusal(climb_dictionary("0..1 000"), 2, reason)
+}
+
+test "without the space, a value within that bound goes out" {
+  expect rehearse(climb_dictionary("0..1000"), "\r500\r")[0]
+    == "SENT #1 GO alt=500 [eb900001000101000001f43765e029]"
+}
