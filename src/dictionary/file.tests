@@ -253,3 +253,26 @@ test "commenting out any one built-in heading changes no other command" {
     }
   }
 }
+
+test "a space anywhere inside a range is refused, so part of a bound never passes for a unit" (
+  bounds: (i32, i32),
+  drawn_places: decimal.Places,
+) {
+  (low, high) = (min(bounds.0, bounds.1), max(bounds.0, bounds.1))
+  places = each(0, drawn_places)
+  start = "{ping}  n {if places == 0 { "int" } else { "decimal" }}"
+  range = "{decimal.text(low, places)}..{decimal.text(high, places)}"
+  unit = each("", " m", "\u{a0}m", " 1/s")
+  for at in 1..range.size {
+    for space in [" ", "\t", " \u{a0}", "\u{a0}", "\u{202f}"] {
+      expect mistake("{start} {range[..at]}{space}{range[at..]}{unit}")?.0 == 2
+    }
+  }
+}
+
+test "a unit may have digits in it, and a choice may be a number" {
+  unit = each("1/s", "10ms", "m2", "per 10 s", "0.5 dB", "%")
+  loaded = parse("{ping}  n int 0..9 {unit}\n  baud choice 1200 9600")
+  expect loaded.entries[0].parameters.map(parameter => parameter.range_text())
+    == ["0 to 9 {unit}", "1200/9600"]
+}
