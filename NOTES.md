@@ -1,6 +1,10 @@
 # Notes
 
 ## Open questions
+- **Should `int 0..1 000m`, with no space before the `m`, be refused too?** It loads as 0 to 1 with the
+  unit `000m`, since a unit such as `10ms` has to load. So 500 is told `must be 0 to 1 000m`, which
+  reads as if it broke rule 7. Refusing a unit that begins with `00` would catch this one, but not
+  `0..1 500m`.
 - **Should a number with an exponent of four or more digits, such as `1e0001`, be accepted?** It's
   refused even if it's in range and in step. None of the other reasons is true of it then, so it gets
   `NAME must have an exponent of at most 3 digits`.
@@ -48,7 +52,8 @@
 - The picker also lists commands that the current mode doesn't allow, and marks them.
 - One mistake in a dictionary stops the program from starting, with the line's number. Opcodes and
   names are unique, counting those of retired commands. A command has at most 255 parameters. No choice
-  or word of a unit may begin with `#`, since it could be a comment.
+  or word of a unit may begin with `#`, since it could be a comment. A no-break space also ends a unit's
+  first word, so it can't hide one that's only digits.
 - The program doesn't start if it can't write the log. If saving fails later, commands still go out, a
   warning shows, and it tries again each second. What's still unsaved at the end is printed, and the
   exit code is 1. A file that another program has locked counts as a failure, and holds up no key.

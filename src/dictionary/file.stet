@@ -2,6 +2,7 @@
 pub module
 
 import decimal
+import unicode
 import ./dictionary { Dictionary, Entry, Mode, max_parameters }
 import ./effect
 import ./numeral
@@ -24,6 +25,7 @@ pub table Problem     | message: LogLine {
   bad_range           | "expected LOW..HIGH, with LOW no higher than HIGH and both within 32 bits"
   bad_places          | "an int has no decimal places, and a decimal's bounds have the same number"
   bad_exponent        | "a decimal's bounds show its places, so they can't have an exponent"
+  spaced_bound        | "a bound can't have a space in it, and a unit can't begin with a number on its own"
   repeated_choice     | "two choices have the same name"
   repeated_parameter  | "the command already has a parameter with this name"
   too_many_parameters | "a frame has room for only 255 parameters"
@@ -146,6 +148,12 @@ fn set_effect(edit entry: Entry, words: [Str]) {
 // The bounds say how many places the number has, so 0.0..1.0 goes in tenths.
 fn parse_number(name: Str, is_whole: Bool, range: Str, unit: Str) -> Parameter {
   (low_text, some(high_text)) = range.cut_text("..") else fail Problem.bad_range
+
+  // The 000 of "0..1 000 m" would be shown as part of the bound, with a no-break space too.
+  if unicode.words(unit).first() is some(word) and word.bytes.all(c => c.is_digit()) {
+    fail Problem.spaced_bound
+  }
+
   if not is_whole and range.find_in(numeral.exponent_marks) is not none {
     fail Problem.bad_exponent
   }
