@@ -5,15 +5,6 @@
   unit `000m`, since a unit such as `10ms` has to load. So 500 is told `must be 0 to 1 000m`, which
   reads as if it broke rule 7. Refusing a unit that begins with `00` would catch this one, but not
   `0..1 500m`.
-- **Should a number with an exponent of four or more digits, such as `1e0001`, be accepted?** It's
-  refused even if it's in range and in step. None of the other reasons is true of it then, so it gets
-  `NAME must have an exponent of at most 3 digits`.
-- **Should a line in the log say which session it's from?** Consoles that share a file mix their
-  lines, and each counts its frames from 1 and its times from 0. So their frames can't be told apart,
-  from each other or from a line that a retry repeated. Giving each its own `--log` avoids that.
-- **Should the log be written in the background?** It's written before the screen shows a record, so a
-  disk that stalls holds up the keys, and a key's time is when it's handled. In the background, a crash
-  could lose lines that had been shown.
 
 ## Rules that must always hold
 1. A command goes out only if every parameter is within its dictionary range, and the craft is at
@@ -44,6 +35,8 @@
   goes by the time of the key, and not by the banner.
 - A number that's finer than its parameter's last place gets `NAME must be in steps of STEP UNIT`,
   even if it's also out of range. Trailing zeros don't count.
+- A number with an exponent of four or more digits, such as `1e0001`, is refused even if it's in range
+  and in step. It then gets `NAME must have an exponent of at most 3 digits`.
 - Text that isn't a number gets `NAME must be a number, with no unit`.
 - Any other number outside the range, however large, is told the range. So is a field that's empty or
   has only spaces, and a wrong choice is told the choices.
@@ -57,6 +50,9 @@
 - The program doesn't start if it can't write the log. If saving fails later, commands still go out, a
   warning shows, and it tries again each second. What's still unsaved at the end is printed, and the
   exit code is 1. A file that another program has locked counts as a failure, and holds up no key.
+- The log is written before the screen shows a record, so a disk that stalls holds up the keys.
+- A line in the log doesn't name its session. Consoles that share a file mix their lines, and each
+  counts its frames from 1 and its times from 0. Giving each its own `--log` keeps them apart.
 - If a save fails and the disk won't take back what was written either, the retry repeats those lines
   in the file. Within a session, a frame's number shows that it's the same frame.
 - The log also has armings and why they ended, the craft's results, and its falls back to safe mode.

@@ -37,7 +37,7 @@ spec fn are_digits(text: [u8]) -> Bool {
   every c in text { '0' <= c <= '9' }
 }
 
-// NOTES.md asks whether a spelling such as 1e0001 should be accepted.
+// A spelling such as 1e0001 is refused, whatever its value.
 pub spec fn has_long_exponent(text: [u8]) -> Bool {
   text[mantissa_end(text)..].count(c => '0' <= c <= '9') > 3
 }
