@@ -1,10 +1,7 @@
 # Notes
 
 ## Open questions
-- **Should `int 0..1 000m`, with no space before the `m`, be refused too?** It loads as 0 to 1 with the
-  unit `000m`, since a unit such as `10ms` has to load. So 500 is told `must be 0 to 1 000m`, which
-  reads as if it broke rule 7. Refusing a unit that begins with `00` would catch this one, but not
-  `0..1 500m`.
+None.
 
 ## Rules that must always hold
 1. A command goes out only if every parameter is within its dictionary range, and the craft is at
@@ -26,6 +23,9 @@
 10. Whatever dictionary is loaded, the thruster never fires and nothing is deployed unless that
     command was armed first.
 11. A command never takes on a parameter or an effect from under a heading that's commented out.
+12. A procedure's steps end one at a time, in order. One is logged as done only if it really happened
+    while it was current.
+13. A procedure never arms or sends anything by itself.
 
 ## Other rules
 - A command has to be legal when it's armed, and again when it's executed. A refused execution uses
@@ -64,3 +64,15 @@
   and not a refusal.
 - Entering safe mode switches every device off. Below 20% of its battery, the craft won't leave safe
   mode or switch a device on.
+- In a procedure, `wait`, `check`, a mode and every name are case-sensitive, and the number of a wait
+  or a check is only digits. A step may be indented, and can't have a comment after it. A mistake's
+  line number counts every line of the file.
+- A step's values are shown, filled in and compared as the log writes them, so `1.50` is `1.5`.
+- A command counts for its step even if it was armed before that step was current. Any other frame is
+  off-procedure, even if it fails on board. A refusal or an arming never is, since it sends no frame.
+- A wait ends at the moment that its time is up, even while the computer sleeps or the program is
+  suspended. Its line has that time, and a wait that follows it counts from then.
+- A wait's countdown can outlast it by 0.1 s. Keys and the session's end go by their own time, so
+  Ctrl-O just after a wait is up skips the step that follows it.
+- Ending a step leaves the form as it is. A step that's current at the session's end counts as left.
+- A step that's too long for two rows ends in `…`, and so does a next step that's too long for one.

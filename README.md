@@ -46,6 +46,7 @@ indented below it. src/dictionary/commands.txt is the built-in one.
 - A range includes both ends, and may be followed by a unit. A decimal has as many places as its
   bounds are written with, so they can't have an exponent. A bound can't have a space in it, so a
   unit's first word can't be only digits: `0..1 000 m` is a mistake, while `1/s` and `10ms` are units.
+  That can't catch `0..1 000m`, with no space before the `m`: it loads as 0 to 1, with the unit `000m`.
 - `does` says what the simulated craft does: `enter MODE`, `on DEVICE`, `off DEVICE`, `deploy PART`,
   `burn` (for as many seconds as the first parameter says), `capture`, `downlink`, `reboot` or
   `report`. The devices are `transmitter`, `camera`, `heater`, `wheels` and `gps`, and the parts are
