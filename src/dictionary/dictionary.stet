@@ -28,7 +28,7 @@ pub fn Entry.modes_text(self) -> Text { @modes.map(mode => mode.name).join("/") 
 pub type Dictionary {
   pub readonly entries: List<Entry> = [],
   position_by_opcode: Map<u16, Size> = Map(),
-  names: Set<Text> = Set(),
+  position_by_name: Map<Text, Size> = Map(),
 }
   // An opcode leads to the one entry that has it, so a frame can't mean two commands.
   claim every at, entry in @entries { @position_by_opcode.get(entry.opcode) == at }
@@ -43,10 +43,10 @@ pub fn Dictionary.new() -> Dictionary { Dictionary {} }
 // A retired entry keeps its opcode and its name, so that old logs still mean what they did.
 pub fn Dictionary.add(edit self, take entry: Entry) {
   if @position_by_opcode.has(entry.opcode) { fail Clash.opcode }
-  if @names.has(entry.name) { fail Clash.name }
+  if @position_by_name.has(entry.name) { fail Clash.name }
 
   @position_by_opcode[entry.opcode] = @entries.size
-  @names.add(entry.name)
+  @position_by_name[entry.name] = @entries.size
   @entries.push(entry)
 }
 
@@ -57,4 +57,8 @@ pub fn Dictionary.find(self, opcode: u16) -> read Entry? {
   }
 
   @entries[try @position_by_opcode.get(opcode)]
+}
+
+pub fn Dictionary.find_by_name(self, name: Str) -> read Entry? {
+  @entries[try @position_by_name.get(name)]
 }

@@ -155,6 +155,10 @@ fn check_legal(entry: Entry, command: Command, mode: Mode) {
 
   if entry.is_retired { fail Refusal.retired }
   if not entry.modes.has(mode) { fail Refusal.wrong_mode(mode) }
+  check_ranges(entry, command)
+}
+
+pub fn check_ranges(entry: Entry, command: Command) {
   if command.values.size != entry.parameters.size { fail Refusal.wrong_count }
   for at, parameter in entry.parameters {
     if not parameter.allows(command.values[at]) { fail Refusal.out_of_range(at) }

@@ -1,0 +1,21 @@
+// One step of a written procedure.
+pub module
+
+import /src/dictionary/dictionary { Mode }
+import ./order { Order }
+
+pub type Step = command(Order) | wait(Seconds) | check(Check)
+pub type Check = mode(Mode) | battery(Percent)
+
+pub type Seconds = Int where 1 <= it <= 86400
+pub type Percent = Int where 0 <= it <= 100
+
+// Returns the step as the log and the screen show it.
+pub fn Step.text(self) -> Text {
+  match self {
+    :command(order) => order.summary()
+    :wait(seconds) => "wait {seconds}"
+    :check(:mode(mode)) => "check mode {mode.name}"
+    :check(:battery(percent)) => "check battery {percent}"
+  }
+}
