@@ -3,6 +3,7 @@ pub module
 
 import codec
 import /src/craft/craft { Outcome }
+import ./procedure { Ending, Tally }
 
 pub data Record { time: Duration, event: Event }
 
@@ -17,6 +18,9 @@ pub type Event =
   | disarmed(command: Text, cause: Cause)
   | replied(Reply)
   | fell_back(time: Duration)
+  | step_ended(number: Int, ending: Ending, step: Text)
+  | off_procedure(sequence: u16, name: Text)
+  | procedure_ended(Tally)
 
 // Why an arming ended without its command going out.
 pub table Cause | message: Str {
@@ -42,6 +46,10 @@ pub fn Event.line(self) -> Text {
     }
     :fell_back(time) =>
       "ALERT the battery ran low at {clock_text(time)}, so the craft is in safe mode"
+    :step_ended(number, ending, step) => "STEP {number} {ending.word} {step}"
+    :off_procedure(sequence, name) => "OFF-PROCEDURE #{sequence} {name}"
+    :procedure_ended(tally) => "PROCEDURE ENDED: {tally.done} done, {tally.skipped} skipped, "
+      + "{tally.left} left, {tally.off_procedure} off-procedure"
   }
 }
 

@@ -1,5 +1,6 @@
 // One rehearsal. It takes the operator's orders through the gate to the craft, and logs what
-// happens. The caller says what time it is, counting from the start.
+// happens, including how that compares with the procedure. The caller says what time it is,
+// counting from the start.
 pub module
 
 import /src/craft/craft { Craft }
@@ -8,9 +9,12 @@ import /src/uplink/frame { Command }
 import /src/uplink/gate { Cleared, Gate, Refusal }
 import ./log { Cause, Event, Record, Reply }
 import ./order { Order, asks_for, in_words }
+import ./procedure { Ending, Procedure }
+import ./step { Step }
 
 pub type Mission {
   pub readonly dictionary: Dictionary,
+  pub readonly procedure: Procedure,
   pub readonly now: Duration = 0s,
   pub readonly craft: Craft = Craft.new(),
   pub readonly log: List<Record> = [],
@@ -43,7 +47,9 @@ pub type Mission {
     @now - arming.time >= 10s
   }
 
-pub fn Mission.new(take dictionary: Dictionary) -> Mission { Mission { dictionary } }
+pub fn Mission.new(take dictionary: Dictionary, take steps: List<Step> = []) -> Mission {
+  Mission { dictionary, procedure: Procedure.new(steps) }
+}
 
 // Returns the mode that the craft is in by this time, if it hears nothing more. It's for claims.
 fn mode_at(craft: Craft, now: Duration) -> Mode {
@@ -90,6 +96,11 @@ pub fn Mission.countdown(self) -> (Text, Duration)? {
   (try @armed_summary, try (try @gate.armed).time_left(@now))
 }
 
+// Returns how the latest order ended. The procedure's lines may come after that in the log.
+pub fn Mission.verdict(self) -> Event? {
+  @log.last_where(record => record.event is :armed(_) | :refused(_, _) | :replied(_))?.event
+}
+
 // Arms the order or refuses it. The last record in the log says which.
 pub fn Mission.arm(edit self, order: Order, now: Duration) {
   proved require @dictionary.entries.has(order.entry)
@@ -132,13 +143,17 @@ pub fn Mission.disarm(edit self, now: Duration) {
   @record_disarming(@armed_summary.take(), :operator)
 }
 
-// Ends any arming, so that the log doesn't stop with one still open.
+// Ends any arming and the procedure, so that the log doesn't stop with one still open.
 pub fn Mission.end(edit self) {
   @gate.disarm()
   @record_disarming(@armed_summary.take(), :session_end)
+  if @procedure.current() is not none {
+    @procedure.abandon()
+    @record(:procedure_ended(@procedure.tally))
+  }
 }
 
-// Sends the order or refuses it. The last record in the log says how it ended.
+// Sends the order or refuses it.
 pub fn Mission.send(edit self, order: Order, now: Duration) {
   proved require @dictionary.entries.has(order.entry)
 
@@ -223,6 +238,25 @@ fn Mission.uplink(edit self, order: Order, take cleared: Cleared<Command>) {
   @replies.push(reply)
   @next_sequence = sequence +% 1
   @record(:replied(reply))
+  @compare_with_step(order, reply)
+}
+
+// The step's own command isn't off-procedure if it fails, since it was the right one to send.
+fn Mission.compare_with_step(edit self, order: Order, reply: Reply) {
+  step = @procedure.current() else return
+  if not (step is :command(wanted) and wanted.is_same_as(order)) {
+    @procedure.count_off_procedure()
+    @record(:off_procedure(reply.sequence, reply.name))
+  } else if reply.outcome is :done(_) {
+    @end_step(:done)
+  }
+}
+
+fn Mission.end_step(edit self, ending: Ending) {
+  step = @procedure.current() else panic("no step is current")
+  @record(:step_ended(@procedure.number(), ending, step.text()))
+  @procedure.end_step(ending)
+  if @procedure.current() is none { @record(:procedure_ended(@procedure.tally)) }
 }
 
 fn Mission.refuse(edit self, order: Order, refusal: Refusal) {

@@ -2,6 +2,7 @@ import codec
 import decimal
 import /src/dictionary/dictionary { Entry }
 import /src/dictionary/file
+import ./procedure_file
 
 // Makes an order from a name and values, with spaces between them.
 fn typed(line: Str) -> Order {
@@ -214,10 +215,10 @@ table Sample     | line: Str                     | modes: Str                   
 }
 
 // Each step comes after a pause. `repeat` sends the order of the step before.
-type Step = arm(Sample) | send(Sample) | repeat
+type Move = arm(Sample) | send(Sample) | repeat
 type Pause = Int where 0 <= it <= 12
 
-test "exactly the frames that the spec allows go out" (steps: List<(Pause, Step)>) {
+test "exactly the frames that the spec allows go out" (steps: List<(Pause, Move)>) {
   var mission = after_sending(["MODE_NOMINAL", "MODE_MANEUVER"]), now = 0s
   var previous = Sample.short_burn, was_armed = false
   for (pause, step) in steps {
@@ -386,4 +387,64 @@ test "a number goes out exactly as typed, or is refused for a condition that it 
     expect mission.log[mission.log.size - 2].event is :sent(_, _, bytes)
       and frame.decode(bytes).command == Command { opcode: 1, values: [i32(count)] }
   }
+}
+
+fn following(procedure: Str) -> Mission {
+  Mission.new(file.builtin(), procedure_file.parse(procedure, file.builtin()))
+}
+
+// Returns the log's lines, without their times or the frames that were sent.
+fn Mission.debrief(self) -> List<Text> {
+  @log.map(record => record.event.line()).filter(line => not line.starts_with("SENT"))
+}
+
+test "a step is done by its own command and values, and any other frame is off-procedure" {
+  var mission = following("OBC_SET_WATCHDOG timeout=30\nOBC_PING")
+  for line in ["OBC_PING", "OBC_SET_WATCHDOG 300", "OBC_SET_WATCHDOG 3e1", "OBC_PING", "OBC_PING"] {
+    mission.send(typed(line), 0s)
+    expect mission.verdict() is some(:replied(reply)) and reply == mission.replies.last()
+  }
+
+  mission.end()
+  expect mission.debrief() == [
+    "DONE #1 OBC_PING: acknowledged",
+    "OFF-PROCEDURE #1 OBC_PING",
+    "DONE #2 OBC_SET_WATCHDOG: acknowledged",
+    "OFF-PROCEDURE #2 OBC_SET_WATCHDOG",
+    "DONE #3 OBC_SET_WATCHDOG: acknowledged",
+    "STEP 1 DONE OBC_SET_WATCHDOG timeout=30",
+    "DONE #4 OBC_PING: acknowledged",
+    "STEP 2 DONE OBC_PING",
+    "PROCEDURE ENDED: 2 done, 0 skipped, 0 left, 2 off-procedure",
+    "DONE #5 OBC_PING: acknowledged",
+  ]
+}
+
+test "a step stays current if it's refused or fails, and another frame that fails is marked" {
+  var mission = following("CAM_CAPTURE_TEST_PATTERN")
+  capture = "CAM_CAPTURE_TEST_PATTERN"
+  for line in [capture, "CAM_POWER_ON", "MODE_NOMINAL", capture, "COMM_DOWNLINK_IMAGES"] {
+    mission.send(typed(line), 0s)
+  }
+
+  expect mission.procedure.number() == 1
+    and mission.debrief()[2..] == [
+      "DONE #1 MODE_NOMINAL: in nominal mode",
+      "OFF-PROCEDURE #1 MODE_NOMINAL",
+      "FAILED #2 CAM_CAPTURE_TEST_PATTERN: the camera is off",
+      "FAILED #3 COMM_DOWNLINK_IMAGES: the antenna is stowed",
+      "OFF-PROCEDURE #3 COMM_DOWNLINK_IMAGES",
+    ]
+}
+
+test "arming doesn't do a step, and the session's end gives the counts once" {
+  var mission = following("OBC_REBOOT\nOBC_PING")
+  mission.arm(typed("OBC_REBOOT"), 0s)
+  mission.end()
+  mission.end()
+  expect mission.debrief() == [
+    "ARMED OBC_REBOOT",
+    "DISARMED OBC_REBOOT: the session ended",
+    "PROCEDURE ENDED: 0 done, 0 skipped, 2 left, 0 off-procedure",
+  ]
 }

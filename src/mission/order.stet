@@ -60,6 +60,11 @@ pub fn Order.command(self) -> Command {
   Command { opcode: @entry.opcode, values }
 }
 
+// Returns whether the two orders ask for the same command and values, however they're spelled.
+pub fn Order.is_same_as(self, other: Order) -> Bool {
+  (@command() == other.command()) catch _ { false }
+}
+
 // Returns the name and the values, as in "PROP_FIRE_THRUSTER duration=1.5 nozzle=aft".
 pub fn Order.summary(self) -> Text {
   claim every command: Command {

@@ -40,10 +40,10 @@ pub fn show(edit form: Form, edit mission: Mission, now: Duration) {
     // Arming and executing have different keys, so that a key that's held down can't do both.
     if fields(edit form) {
       if is_hazardous { mission.arm(form.order, now) } else { mission.send(form.order, now) }
-      form.verdict = mission.log.last()?.event
+      form.verdict = mission.verdict()
     } else if is_hazardous and ui.is_pressed(:char('x'), mods: :ctrl) {
       mission.send(form.order, now)
-      form.verdict = mission.log.last()?.event
+      form.verdict = mission.verdict()
     }
 
     if form.verdict is some(event) { verdict(event) }

@@ -18,7 +18,9 @@ pub fn of_event(event: Event) -> Style {
   match event {
     :sent(_, _, _) => Style {}
     :replied(reply) => of_outcome(reply.outcome)
-    :armed(_) | :disarmed(_, _) => caution
+    :step_ended(_, ending, _) => if ending == :done { good } else { caution }
+    :procedure_ended(_) => accent
+    :armed(_) | :disarmed(_, _) | :off_procedure(_, _) => caution
     :refused(_, _) | :fell_back(_) => bad
   }
 }
