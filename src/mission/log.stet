@@ -19,6 +19,7 @@ pub type Event =
   | replied(Reply)
   | fell_back(time: Duration)
   | step_ended(number: Int, ending: Ending, step: Text)
+  | not_met(number: Int, step: Text, reason: Text)
   | off_procedure(sequence: u16, name: Text)
   | procedure_ended(Tally)
 
@@ -47,6 +48,7 @@ pub fn Event.line(self) -> Text {
     :fell_back(time) =>
       "ALERT the battery ran low at {clock_text(time)}, so the craft is in safe mode"
     :step_ended(number, ending, step) => "STEP {number} {ending.word} {step}"
+    :not_met(number, step, reason) => "STEP {number} NOT MET {step}: {reason}"
     :off_procedure(sequence, name) => "OFF-PROCEDURE #{sequence} {name}"
     :procedure_ended(tally) => "PROCEDURE ENDED: {tally.done} done, {tally.skipped} skipped, "
       + "{tally.left} left, {tally.off_procedure} off-procedure"

@@ -143,6 +143,32 @@ pub fn Mission.disarm(edit self, now: Duration) {
   @record_disarming(@armed_summary.take(), :operator)
 }
 
+// Tests the current step if it's a check. If it's a command, returns it for the operator to send.
+pub fn Mission.try_step(edit self, now: Duration) -> Order? {
+  @advance(now)
+  step = try @procedure.current()
+  match step {
+    :command(order) => return order
+    :check(check) => if check.shortfall(@craft) is some(reason) {
+      @record(:not_met(@procedure.number(), step.text(), reason))
+    } else {
+      @end_step(:done)
+    }
+    :wait(_) => {}
+  }
+
+  none
+}
+
+// It disarms, so that a step that was armed and then skipped can't still be executed.
+pub fn Mission.skip_step(edit self, now: Duration) {
+  @advance(now)
+  if @procedure.current() is none { return }
+
+  @disarm(now)
+  @end_step(:skipped)
+}
+
 // Ends any arming and the procedure, so that the log doesn't stop with one still open.
 pub fn Mission.end(edit self) {
   @gate.disarm()

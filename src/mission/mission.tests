@@ -448,3 +448,43 @@ test "arming doesn't do a step, and the session's end gives the counts once" {
     "PROCEDURE ENDED: 0 done, 0 skipped, 2 left, 0 off-procedure",
   ]
 }
+
+test "a check tests the craft as it is at that moment, though nobody was watching" {
+  var mission = following("check mode science\ncheck mode science\ncheck battery 20")
+  for line in ["MODE_NOMINAL", "MODE_SCIENCE", "COMM_TRANSMITTER_ON"] {
+    mission.send(typed(line), 0s)
+  }
+
+  expect mission.try_step(180s) is none and mission.try_step(181s) is none
+  mission.skip_step(181s)
+  expect mission.try_step(181s) is none and mission.try_step(200s) is none
+  expect mission.debrief()[6..] == [
+    "STEP 1 DONE check mode science",
+    "ALERT the battery ran low at T+0:03:01, so the craft is in safe mode",
+    "STEP 2 NOT MET check mode science: the craft is in safe mode",
+    "STEP 2 SKIPPED check mode science",
+    "STEP 3 NOT MET check battery 20: the battery is at 19%",
+    "STEP 3 DONE check battery 20",
+    "PROCEDURE ENDED: 2 done, 1 skipped, 0 left, 3 off-procedure",
+  ]
+}
+
+test "trying a step leaves an arming, and skipping one disarms, until the procedure has ended" {
+  var mission = following("check mode safe\nOBC_REBOOT")
+  mission.arm(typed("OBC_REBOOT"), 0s)
+  expect mission.try_step(1s) is none and mission.try_step(1s) == typed("OBC_REBOOT")
+  expect mission.countdown() == ("OBC_REBOOT", 9s)
+
+  mission.skip_step(2s)
+  mission.arm(typed("OBC_REBOOT"), 3s)
+  mission.skip_step(4s)
+  expect mission.try_step(4s) is none and mission.countdown() == ("OBC_REBOOT", 9s)
+  expect mission.debrief() == [
+    "ARMED OBC_REBOOT",
+    "STEP 1 DONE check mode safe",
+    "DISARMED OBC_REBOOT: the operator disarmed it",
+    "STEP 2 SKIPPED OBC_REBOOT",
+    "PROCEDURE ENDED: 1 done, 1 skipped, 0 left, 0 off-procedure",
+    "ARMED OBC_REBOOT",
+  ]
+}

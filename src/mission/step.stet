@@ -1,6 +1,7 @@
 // One step of a written procedure.
 pub module
 
+import /src/craft/craft { Craft }
 import /src/dictionary/dictionary { Mode }
 import ./order { Order }
 
@@ -17,5 +18,15 @@ pub fn Step.text(self) -> Text {
     :wait(seconds) => "wait {seconds}"
     :check(:mode(mode)) => "check mode {mode.name}"
     :check(:battery(percent)) => "check battery {percent}"
+  }
+}
+
+// Returns why the craft doesn't pass the check, or none if it does.
+pub fn Check.shortfall(self, craft: Craft) -> Text? {
+  match self {
+    :mode(mode) if craft.mode != mode => "the craft is in {craft.mode.name} mode"
+    :battery(percent) if craft.battery.percent() < percent =>
+      "the battery is at {craft.battery.percent()}%"
+    :mode(_) | :battery(_) => none
   }
 }

@@ -21,6 +21,6 @@ pub fn of_event(event: Event) -> Style {
     :step_ended(_, ending, _) => if ending == :done { good } else { caution }
     :procedure_ended(_) => accent
     :armed(_) | :disarmed(_, _) | :off_procedure(_, _) => caution
-    :refused(_, _) | :fell_back(_) => bad
+    :refused(_, _) | :not_met(_, _, _) | :fell_back(_) => bad
   }
 }
