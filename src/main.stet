@@ -60,7 +60,7 @@ fn open_log(options: Options) -> LogFile {
 }
 
 // Takes over the terminal, runs the view until it ends, and then puts the terminal back.
-fn run_on_screen(edit app: App, edit log: LogFile) -> ui.Ending {
+fn run_on_screen(edit app: App, edit log: LogFile, start_nanos: Int) -> ui.Ending {
   // A change to the computer's clock mustn't stretch an arming's window.
   claim never uses Clock.now
   claim never uses view.show except [show_now]
@@ -68,8 +68,6 @@ fn run_on_screen(edit app: App, edit log: LogFile) -> ui.Ending {
   // A key is timed when it's handled, so it's never kept waiting for another program's lock.
   claim before io.append_lines(_, _, _, wait) { wait == 0s }
   claim never uses files except [io.append_lines]
-
-  start_nanos = Process.read_clock(:since_boot)
 
   // Without Alt, a letter that's typed straight after Esc is still a letter. Without the mouse, the
   // terminal can select text from the log.
@@ -99,7 +97,11 @@ fn show_now(edit app: App, start_nanos: Int) {
       and now.micros() == (nanos - start_nanos) / 1000
   }
 
-  view.show(edit app, (Process.read_clock(:since_boot) - start_nanos) / 1000 * 1us)
+  view.show(edit app, time_since(start_nanos))
+}
+
+fn time_since(start_nanos: Int) -> Duration {
+  (Process.read_clock(:since_boot) - start_nanos) / 1000 * 1us
 }
 
 // Saves each record before the screen shows it, or else shows a warning.
@@ -117,17 +119,18 @@ fn run(options: Options) -> ui.Ending {
   claim after run_on_screen failed _ { finish_log called }
 
   var app = App.new(load_dictionary(options)), log = open_log(options)
-  ending = run_on_screen(edit app, edit log) catch e {
-    finish_log(edit app, edit log)
+  start_nanos = Process.read_clock(:since_boot)
+  ending = run_on_screen(edit app, edit log, start_nanos) catch e {
+    finish_log(edit app, edit log, time_since(start_nanos))
     fail Failure { message: "can't use the terminal: {e}" }
   }
 
-  finish_log(edit app, edit log)
+  finish_log(edit app, edit log, time_since(start_nanos))
   ending
 }
 
-fn finish_log(edit app: App, edit log: LogFile) {
-  app.end()
+fn finish_log(edit app: App, edit log: LogFile, now: Duration) {
+  app.end(now)
   log.catch_up(app.mission.log)
   if log.problem is some(problem) {
     Console.print(log.unsaved(app.mission.log).trim_end())

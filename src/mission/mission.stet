@@ -81,6 +81,11 @@ pub fn Mission.advance(edit self, now: Duration) {
   claim @craft.mode == mode_at(old @craft, now)
 
   @now = now
+
+  // A wait ends at its own time, however late that's noticed, so a run of waits doesn't drift. This
+  // comes first to keep the log's times in order.
+  while @procedure.wait_end() is some(time) and time <= now { @end_step(:done, time) }
+
   if @craft.advance(now) is some(time) { @record(:fell_back(time)) }
   if @countdown() is none { @record_disarming(@armed_summary.take(), :expired) }
 }
@@ -152,7 +157,7 @@ pub fn Mission.try_step(edit self, now: Duration) -> Order? {
     :check(check) => if check.shortfall(@craft) is some(reason) {
       @record(:not_met(@procedure.number(), step.text(), reason))
     } else {
-      @end_step(:done)
+      @end_step(:done, now)
     }
     :wait(_) => {}
   }
@@ -166,11 +171,14 @@ pub fn Mission.skip_step(edit self, now: Duration) {
   if @procedure.current() is none { return }
 
   @disarm(now)
-  @end_step(:skipped)
+  @end_step(:skipped, now)
 }
 
 // Ends any arming and the procedure, so that the log doesn't stop with one still open.
-pub fn Mission.end(edit self) {
+pub fn Mission.end(edit self, now: Duration) {
+  // A wait may have run out since the last tick, and it mustn't be counted as left.
+  if @procedure.current() is not none { @advance(now) }
+
   @gate.disarm()
   @record_disarming(@armed_summary.take(), :session_end)
   if @procedure.current() is not none {
@@ -274,15 +282,17 @@ fn Mission.compare_with_step(edit self, order: Order, reply: Reply) {
     @procedure.count_off_procedure()
     @record(:off_procedure(reply.sequence, reply.name))
   } else if reply.outcome is :done(_) {
-    @end_step(:done)
+    @end_step(:done, @now)
   }
 }
 
-fn Mission.end_step(edit self, ending: Ending) {
+fn Mission.end_step(edit self, ending: Ending, time: Duration) {
   step = @procedure.current() else panic("no step is current")
-  @record(:step_ended(@procedure.number(), ending, step.text()))
-  @procedure.end_step(ending)
-  if @procedure.current() is none { @record(:procedure_ended(@procedure.tally)) }
+  @log.push(Record { time, event: :step_ended(@procedure.number(), ending, step.text()) })
+  @procedure.end_step(ending, time)
+  if @procedure.current() is none {
+    @log.push(Record { time, event: :procedure_ended(@procedure.tally) })
+  }
 }
 
 fn Mission.refuse(edit self, order: Order, refusal: Refusal) {

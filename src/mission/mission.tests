@@ -405,7 +405,7 @@ test "a step is done by its own command and values, and any other frame is off-p
     expect mission.verdict() is some(:replied(reply)) and reply == mission.replies.last()
   }
 
-  mission.end()
+  mission.end(0s)
   expect mission.debrief() == [
     "DONE #1 OBC_PING: acknowledged",
     "OFF-PROCEDURE #1 OBC_PING",
@@ -440,8 +440,8 @@ test "a step stays current if it's refused or fails, and another frame that fail
 test "arming doesn't do a step, and the session's end gives the counts once" {
   var mission = following("OBC_REBOOT\nOBC_PING")
   mission.arm(typed("OBC_REBOOT"), 0s)
-  mission.end()
-  mission.end()
+  mission.end(0s)
+  mission.end(0s)
   expect mission.debrief() == [
     "ARMED OBC_REBOOT",
     "DISARMED OBC_REBOOT: the session ended",
@@ -487,4 +487,142 @@ test "trying a step leaves an arming, and skipping one disarms, until the proced
     "PROCEDURE ENDED: 1 done, 1 skipped, 0 left, 0 off-procedure",
     "ARMED OBC_REBOOT",
   ]
+}
+
+test "a wait runs from when it becomes current, and a frame counts for the step at its own time" {
+  var mission = following("OBC_PING\nwait 2\nOBC_PING")
+  for time in [3s, 5s - 1us, 5s] { mission.send(typed("OBC_PING"), time) }
+  expect mission.debrief()[3..7] == [
+    "OFF-PROCEDURE #2 OBC_PING",
+    "STEP 2 DONE wait 2",
+    "DONE #3 OBC_PING: acknowledged",
+    "STEP 3 DONE OBC_PING",
+  ]
+}
+
+test "waits that ran out unnoticed are logged with their own times, even at the session's end" {
+  var mission = following("wait 2\nwait 3\nwait 86400")
+  mission.arm(typed("OBC_REBOOT"), 0s)
+  mission.end(1h)
+  expect mission.lines()[1..] == [
+    "T+0:00:02 STEP 1 DONE wait 2",
+    "T+0:00:05 STEP 2 DONE wait 3",
+    "T+1:00:00 DISARMED OBC_REBOOT: the window closed",
+    "T+1:00:00 PROCEDURE ENDED: 2 done, 0 skipped, 1 left, 0 off-procedure",
+  ]
+}
+
+// The model's own account of a few steps.
+table Written | text: Str {
+  ping        | "OBC_PING"
+  nominal     | "MODE_NOMINAL"
+  antenna     | "DEPLOY_ANTENNA"
+  watchdog    | "OBC_SET_WATCHDOG timeout=10"
+  wait        | "wait 2"
+  is_safe     | "check mode safe"
+  is_charged  | "check battery 80"
+}
+
+// `fire` arms the antenna and executes it, which fails on board the second time.
+type Deed = ping | nominal | fire | unarmed | watchdog | other_watchdog | try_step | skip | idle
+type HalfSeconds = Int where 0 <= it <= 9
+
+// What the ticket says of a procedure, followed from the frames' lines and the craft's panel.
+type Debriefer {
+  left: List<Written>,
+  lines: List<Text> = [],
+  done: Int = 0,
+  skipped: Int = 0,
+  strays: Int = 0,
+  waited: Int = 0,
+}
+
+fn Debriefer.note(edit self, what: Str, reason: Str = "") {
+  @lines.push("STEP {@done + @skipped + 1} {what} {@left[0].text}{reason}")
+}
+
+fn Debriefer.sum_up(edit self) {
+  counts = "{@done} done, {@skipped} skipped, {@left.size} left, {@strays} off-procedure"
+  @lines.push("PROCEDURE ENDED: {counts}")
+}
+
+fn Debriefer.end_step(edit self, is_done: Bool) {
+  @note(if is_done { "DONE" } else { "SKIPPED" })
+  if is_done { @done += 1 } else { @skipped += 1 }
+  _ = @left.remove(0)
+  @waited = 0
+  if @left.is_empty() { @sum_up() }
+}
+
+fn Debriefer.pass_half_second(edit self) {
+  @waited += 1
+  if @left.first() == Written.wait and @waited == 4 { @end_step(true) }
+}
+
+fn Debriefer.hear(edit self, command: Str, reply: Reply) {
+  if @left[0].text != command {
+    @strays += 1
+    @lines.push("OFF-PROCEDURE #{reply.sequence} {reply.name}")
+  } else if reply.outcome is :done(_) {
+    @end_step(true)
+  }
+}
+
+fn Debriefer.try_step(edit self, craft: Craft) {
+  match @left[0] {
+    :is_safe if craft.mode != :safe => @note("NOT MET", ": the craft is in nominal mode")
+    :is_charged if craft.battery.percent() < 80 =>
+      @note("NOT MET", ": the battery is at {craft.battery.percent()}%")
+    :is_safe | :is_charged => @end_step(true)
+    else => {}
+  }
+}
+
+test "the debrief is what the ticket's rules give, whatever the operator does" (
+  steps: List<Written>,
+  deeds: List<(HalfSeconds, Deed)>,
+) {
+  var mission = following(steps.map(step => step.text).join("\n")), now = 0s
+  var model = Debriefer { left: steps }
+
+  // The transmitter drains the battery to below 80%.
+  mission.send(typed("COMM_TRANSMITTER_ON"), now)
+  if not steps.is_empty() { model.hear("COMM_TRANSMITTER_ON", mission.replies[0]) }
+
+  for (pause, deed) in deeds.first_items(30) {
+    now += pause * 500ms
+    for _ in 0..pause { model.pass_half_second() }
+
+    frames_before = mission.replies.size
+    match deed {
+      :ping => mission.send(typed("OBC_PING"), now)
+      :nominal => mission.send(typed("MODE_NOMINAL"), now)
+      :fire | :unarmed => {
+        if deed == :fire { mission.arm(typed("DEPLOY_ANTENNA"), now) }
+        mission.send(typed("DEPLOY_ANTENNA"), now)
+      }
+      :watchdog => mission.send(typed("OBC_SET_WATCHDOG 10.0"), now)
+      :other_watchdog => mission.send(typed("OBC_SET_WATCHDOG 100"), now)
+      :try_step => _ = mission.try_step(now)
+      :skip => mission.skip_step(now)
+      :idle => {}
+    }
+
+    if model.left.is_empty() { continue }
+    if deed == :try_step { model.try_step(mission.craft) }
+    if deed == :skip { model.end_step(false) }
+    if mission.replies.size > frames_before {
+      some(:sent(_, command, _)) = mission.log.last_where(
+        record => record.event is :sent(_, _, _)
+      )?.event else panic("no frame")
+      model.hear(command, mission.replies[frames_before])
+    }
+  }
+
+  mission.end(now)
+  if not model.left.is_empty() { model.sum_up() }
+
+  kinds = ["STEP", "OFF-PROCEDURE", "PROCEDURE"]
+  expect mission.debrief().filter(line => kinds.any(kind => line.starts_with(kind))) == model.lines
+  expect mission.log.map(record => record.time).is_sorted()
 }

@@ -15,6 +15,8 @@ pub data Tally { done: Size = 0, skipped: Size = 0, left: Size, off_procedure: S
 pub type Procedure {
   pub readonly steps: List<Step>,
   pub readonly tally: Tally,
+  // When the current step became current.
+  pub readonly since: Duration = 0s,
   is_abandoned: Bool = false,
 }
   claim @tally.done + @tally.skipped + @tally.left == @steps.size
@@ -31,7 +33,13 @@ pub fn Procedure.current(self) -> read Step? {
   @steps.get(@number() - 1)
 }
 
-internal fn Procedure.end_step(edit self, ending: Ending) {
+// If the current step is a wait, returns when its time is up.
+pub fn Procedure.wait_end(self) -> Duration? {
+  :wait(seconds) = try @current() else return none
+  @since + seconds * 1s
+}
+
+internal fn Procedure.end_step(edit self, ending: Ending, time: Duration) {
   require @current() is not none
 
   match ending {
@@ -40,6 +48,7 @@ internal fn Procedure.end_step(edit self, ending: Ending) {
   }
 
   @tally.left -= 1
+  @since = time
 }
 
 internal fn Procedure.count_off_procedure(edit self) { @tally.off_procedure += 1 }

@@ -25,7 +25,7 @@ pub fn App.new(take dictionary: Dictionary) -> App {
   App { search: Search.new(dictionary), mission: Mission.new(dictionary) }
 }
 
-pub fn App.end(edit self) { @mission.end() }
+pub fn App.end(edit self, now: Duration) { @mission.end(now) }
 
 // This runs again after every key or timer, so it changes the state only inside handlers. `now` is
 // the time since the session began.
