@@ -9,7 +9,7 @@ folder src/screen trusted
 
 // All that this program may access.
 limits src/main.stet
-  may read $--dictionary
+  may read $--dictionary, $--procedure
   may edit $--log, uplink.log
   only src/main, src/log_file may use files
   only src/uplink/gate may use src/uplink/frame.encode

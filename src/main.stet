@@ -1,9 +1,10 @@
-// console [--dictionary FILE] [--log FILE]
+// console [--dictionary FILE] [--procedure FILE] [--log FILE]
 //
 // Sends commands from a dictionary to a simulated spacecraft.
 import cli
 import io
 import screen_io { ScreenIo }
+import system
 import terminal
 import unix { Process }
 import extra/term_ui as ui
@@ -12,6 +13,8 @@ import ./dictionary/dictionary { Dictionary }
 import ./dictionary/file as dictionary_file
 import ./log_file { LogFile }
 import ./mission/mission { Mission }
+import ./mission/procedure_file
+import ./mission/step { Step }
 import ./screen/view { App }
 import ./uplink/gate { Gate }
 
@@ -27,6 +30,7 @@ claim never uses Mission.arm except [view.show]
 // Sends commands to a simulated spacecraft.
 data Options {
   dictionary: cli.File?,  // load this command dictionary in place of the built-in one
+  procedure: cli.File?,   // follow this written procedure
   log: cli.File?,         // add the log to this file in place of uplink.log
 }
 
@@ -46,11 +50,26 @@ fn load_dictionary(options: Options) -> Dictionary {
   }
 }
 
+fn load_procedure(options: Options, dictionary: Dictionary) -> List<Step> {
+  path = options.procedure?.path() else return []
+  text = io.read_text(path) catch e { fail Failure { message: "can't read the procedure: {e}" } }
+  steps = procedure_file.parse(text, dictionary) catch e {
+    fail Failure { message: "line {e.number} of the procedure: {system.unquoted_line(e.reason)}" }
+  }
+
+  if steps.is_empty() { fail Failure { message: "the procedure has no steps" } }
+  steps
+}
+
 fn open_log(options: Options) -> LogFile {
   path: Path = options.log?.path() else "uplink.log"
   {
     if options.dictionary is some(file) and io.is_same_file(file.path(), path) {
       fail Failure { message: "the log and the dictionary are the same file" }
+    }
+
+    if options.procedure is some(file) and io.is_same_file(file.path(), path) {
+      fail Failure { message: "the log and the procedure are the same file" }
     }
 
     LogFile.open(path, Clock.now())
@@ -118,7 +137,9 @@ fn run(options: Options) -> ui.Ending {
   claim after run_on_screen returned _ { finish_log called }
   claim after run_on_screen failed _ { finish_log called }
 
-  var app = App.new(load_dictionary(options)), log = open_log(options)
+  dictionary = load_dictionary(options)
+  steps = load_procedure(options, dictionary)
+  var app = App.new(dictionary, steps), log = open_log(options)
   start_nanos = Process.read_clock(:since_boot)
   ending = run_on_screen(edit app, edit log, start_nanos) catch e {
     finish_log(edit app, edit log, time_since(start_nanos))

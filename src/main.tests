@@ -335,3 +335,82 @@ test "without the space, a value within that bound goes out" {
   expect rehearse(climb_dictionary("0..1000"), "\r500\r")[0]
     == "SENT #1 GO alt=500 [eb900001000101000001f43765e029]"
 }
+
+// The next session will follow this procedure.
+fn use_procedure(procedure: Str) {
+  run_as_written()
+  io.save("steps.txt", procedure)
+  Env.arguments = ["--procedure", "steps.txt"]
+}
+
+test "a mistake in a procedure stops the console, before it writes to the log" {
+  (line, reason) = each(
+    ("OBC_SET_WATCHDOG timeout=9", "timeout must be 10 to 3600 s"),
+    ("PROP_FIRE_THRUSTER duration=1.55 nozzle=aft", "duration must be in steps of 0.1 s"),
+    ("PROP_FIRE_THRUSTER duration=1.5", "nozzle is missing"),
+    ("OBC_SET_WATCHDOG timeout=10 timeout=10", "timeout is given twice"),
+    ("OBC_PING count=1", "OBC_PING has no parameter named count"),
+    ("PROP_FIRE_PULSE", "PROP_FIRE_PULSE is retired"),
+    ("OBC_PONG", "OBC_PONG isn't in the dictionary"),
+    ("wait 0", "expected wait SECONDS, a whole number from 1 to 86400"),
+    (
+      "check mode cruise",
+      "expected check mode MODE, one of safe/detumble/nominal/science/maneuver",
+    ),
+    ("check battery 101", "expected check battery PERCENT, a whole number from 0 to 100"),
+  )
+
+  use_procedure("# Wake up\nOBC_PING\n{line}\n")
+  expect main() == 1 and Log.lines == ["console: line 3 of the procedure: {reason}"]
+  expect not io.exists("uplink.log")
+}
+
+test "it doesn't start if the procedure is unreadable, has no steps or is the log" {
+  io.save("empty.txt", "# Nothing yet\n\n")
+  io.save("binary.txt", [0xff])
+  io.save("team.txt", "0x7 | WAVE | any | | Say hello\n")
+  io.save("uplink.log", "OBC_PING\n")
+  (arguments, message) = each(
+    ("missing.txt", "can't read the procedure"),
+    ("binary.txt", "can't read the procedure"),
+    ("empty.txt", "the procedure has no steps"),
+    ("uplink.log", "the log and the procedure are the same file"),
+    ("uplink.log --log ./uplink.log", "the log and the procedure are the same file"),
+    ("uplink.log --log a.log --dictionary team.txt", "OBC_PING isn't in the dictionary"),
+  )
+
+  Env.arguments = "--procedure {arguments}".words().map(word => copy word)
+  expect main() == 1 and Log.lines.any(line => line.contains(message))
+  expect io.read_text("uplink.log") == "OBC_PING\n"
+}
+
+test "the log gets the procedure's counts, however the program is stopped" {
+  use_procedure("OBC_PING\nwait 2\nOBC_PING")
+  Stdin.after(1210ms, "obc_ping\r\r")
+
+  // No tick comes between the wait's end and the session's.
+  stop_in_each_way(3250ms)
+  _ = main()
+  expect logged("uplink.log")[3..] == [
+    "T+0:00:01 STEP 1 DONE OBC_PING",
+    "T+0:00:03 STEP 2 DONE wait 2",
+    "T+0:00:03 PROCEDURE ENDED: 2 done, 0 skipped, 1 left, 0 off-procedure",
+  ]
+}
+
+test "a wait goes by the arming window's clock"
+    with Clock = FakeClock.new(), Process = FakeProcess.new() {
+  use_procedure("wait 60\nwait 60")
+  Clock.jump_after(1s, each(-1h, 1h))
+  Stdin.after(5500ms, quit)
+  (exit_code, _) = tasks.all(main, () => {
+    _ = tasks.sleep(2s)
+    Process.time_asleep += 100s
+  })
+
+  expect exit_code == 0
+    and logged("uplink.log")[1..] == [
+      "T+0:01:00 STEP 1 DONE wait 60",
+      "T+0:01:45 PROCEDURE ENDED: 1 done, 0 skipped, 1 left, 0 off-procedure",
+    ]
+}

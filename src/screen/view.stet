@@ -4,6 +4,7 @@ pub module
 import extra/term_ui as ui
 import /src/dictionary/dictionary { Dictionary }
 import /src/mission/mission { Mission }
+import /src/mission/step { Step }
 import ./command_form { Form }
 import ./command_picker { Search }
 import ./styles
@@ -21,8 +22,8 @@ pub type App { pub readonly mission: Mission, search: Search, form: Form? = none
     @mission.dictionary.entries.has(form.order.entry) and not form.order.entry.is_retired
   }
 
-pub fn App.new(take dictionary: Dictionary) -> App {
-  App { search: Search.new(dictionary), mission: Mission.new(dictionary) }
+pub fn App.new(take dictionary: Dictionary, take steps: List<Step> = []) -> App {
+  App { search: Search.new(dictionary), mission: Mission.new(dictionary, steps) }
 }
 
 pub fn App.end(edit self, now: Duration) { @mission.end(now) }
