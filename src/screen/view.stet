@@ -7,6 +7,7 @@ import /src/mission/mission { Mission }
 import /src/mission/step { Step }
 import ./command_form { Form }
 import ./command_picker { Search }
+import ./procedure_bar
 import ./styles
 import ./telemetry
 
@@ -61,9 +62,14 @@ pub fn show(edit app: App, now: Duration) {
   })
 
   arming_banner(edit app.mission, now)
-  ui.row(height: :weighted(5), () => {
-    telemetry.log_panel(app.mission.log)
-    telemetry.results_panel(app.mission.replies)
+
+  // The procedure takes its rows from the panels that scroll, since the others have none to spare.
+  ui.column(height: :weighted(5), () => {
+    procedure_bar.show(app.mission.procedure, app.mission.now)
+    ui.row(height: :fill, () => {
+      telemetry.log_panel(app.mission.log)
+      telemetry.results_panel(app.mission.replies)
+    })
   })
 
   if ui.is_pressed(:char('q'), mods: :ctrl) { ui.quit() }

@@ -1,5 +1,6 @@
 import extra/tui
 import /src/dictionary/file
+import /src/mission/procedure_file
 
 const up = "\x1b[A"
 const down = "\x1b[B"
@@ -368,4 +369,69 @@ test "a field's range is red just when its text would be refused" {
   runs = operator.render().runs().flat_map(row => copy row)
   range = runs.first_where(run => run.text.contains("10 to 3600 s")) else panic("there's no range")
   expect (range.style == styles.bad) == is_red
+}
+
+fn following(procedure: Str, dictionary: Dictionary = file.builtin()) -> Operator {
+  app = App.new(dictionary, procedure_file.parse(procedure, dictionary))
+  Operator { app, session: ui.Session.new((80, 24)) }
+}
+
+test "the screen shows the step, a wait's countdown and the next step, and then the counts" {
+  var operator = following("OBC_PING\nwait 2\nOBC_SET_WATCHDOG timeout=3e1")
+  expect operator.press("").contains(" Step 1 of 3  OBC_PING\n Next: wait 2\n")
+
+  _ = operator.wait(3s)
+  expect operator.press("\r\r")
+    .contains(" Step 2 of 3  wait 2  2.0 s left\n Next: OBC_SET_WATCHDOG timeout=30\n")
+  expect operator.wait(1500ms).contains("wait 2  0.5 s left")
+  expect operator.wait(500ms).contains(" Step 3 of 3  OBC_SET_WATCHDOG timeout=30\n Next: the end")
+
+  // The form shows the craft's answer, and not the procedure's lines that follow it in the log.
+  expect operator.press("\r").contains("│DONE #2 OBC_PING: acknowledged")
+  expect operator.press("{escape}obc_set_watchdog\r30\r").contains("│DONE #3 OBC_SET_WATCHDOG")
+  expect operator.wait(1m)
+    .contains("\n PROCEDURE ENDED: 3 done, 0 skipped, 0 left, 1 off-procedure\n")
+}
+
+test "a procedure takes no room from the form, the picker, the craft's panel or the banner" {
+  keys = each("", "fire\r1.5\raft\r", "obc_reboot\r\r")
+  var with_steps = following("OBC_PING"), without = Operator.new()
+  (shown, before) = (with_steps.press(keys), without.press(keys))
+  expect shown.lines()[..13] == before.lines()[..13] and shown.lines()[23] == before.lines()[23]
+  expect not before.contains("Step ") and not before.contains("PROCEDURE")
+}
+
+test "every built-in command is shown whole, as the step and as the next" {
+  for entry in file.builtin().entries {
+    if entry.is_retired or entry.parameters.size < 2 { continue }
+
+    settings = entry.parameters.map(one => {
+      (low, high) = (one.write(one.low), one.write(one.high))
+      "{one.name}={if low.size > high.size { low } else { high }}"
+    })
+
+    line = "{entry.name} {settings.join(" ")}"
+    var operator = following("{line}\n".repeat(100))
+    expect operator.press("").contains(" Step 1 of 100  {line}\n Next: {line}\n")
+  }
+}
+
+// A command that has this many parameters, and a line that gives each its position as its value.
+fn long_command(count: Size) -> (Dictionary, Text) {
+  parameters = List.filled_by(count, at => "  p{at} int 0..999\n").join("")
+  settings = List.filled_by(count, at => " p{at}={at}").join("")
+  (file.parse("0x1 | SET | any | |\n{parameters}0x2 | PING | any | |"), "SET{settings}")
+}
+
+test "a long step wraps, and Page Up still misses no line of the shorter log" {
+  (count, ending) = each((1, "p0=0"), (16, "p15=15"), (255, "…"))
+  (dictionary, line) = long_command(count)
+  var operator = following(line, dictionary)
+  var seen = operator.press("ping\r" + "\r".repeat(9))
+  expect seen.contains("{ending}\n Next: the end")
+
+  for _ in 0..20 { seen.add(operator.press("\x1b[5~")) }
+  for record in operator.app.mission.log {
+    expect record.event.line().split('[').all(part => seen.contains(part))
+  }
 }
