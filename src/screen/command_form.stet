@@ -19,6 +19,11 @@ const max_field_width = "-0.000000002147483648".size + 1
 pub type Form { pub readonly order: Order, verdict: Event? = none }
 
 pub fn Form.new(take entry: Entry) -> Form { Form { order: Order.blank(entry) } }
+pub fn Form.filled(take order: Order) -> Form { Form { order } }
+
+pub fn focus_last_field(order: Order) {
+  if not order.typed.is_empty() { ui.focus(field_name(order.typed.size - 1)) }
+}
 
 pub fn show(edit form: Form, edit mission: Mission, now: Duration) {
   proved require mission.dictionary.entries.has(form.order.entry)

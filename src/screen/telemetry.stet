@@ -9,7 +9,7 @@ import /src/mission/log { Record, Reply, clock_text }
 import ./styles
 
 const side_width = 31
-const rows_per_page = 5
+const max_rows_per_page = 5
 
 pub fn craft_panel(craft: Craft) {
   ui.panel(
@@ -87,20 +87,23 @@ pub fn results_panel(replies: [Reply]) {
 }
 
 pub fn log_panel(records: [Record]) {
-  ui.panel("Log", width: :fill, height: :fill, () => {
+  var page = max_rows_per_page
+  ui.panel("Log", width: :fill, height: :fill, () => ui.with_size((_, rows) => {
+    // A procedure can leave the log shorter than a page, which would then jump over some lines.
+    page = min(page, rows)
     ui.scroll_list("log", records.size, follows_end: true, takes_focus: false, at => {
       ui.row(gap: 1, () => {
         ui.label(clock_text(records[at].time), style: styles.muted)
         ui.text(records[at].event.line(), style: styles.of_event(records[at].event), width: :fill)
       })
     })
-  })
+  }))
 
   // The picker and the form would otherwise take these keys for their own lists.
   ui.intercept_keys(event => {
     match event {
-      :key(:page_up, :plain) => ui.scroll_by("log", -rows_per_page)
-      :key(:page_down, :plain) => ui.scroll_by("log", rows_per_page)
+      :key(:page_up, :plain) => ui.scroll_by("log", -page)
+      :key(:page_down, :plain) => ui.scroll_by("log", page)
       else => return false
     }
 

@@ -15,7 +15,14 @@ import ./telemetry
 const tick = 100ms
 
 // The picker is showing whenever there's no form.
-pub type App { pub readonly mission: Mission, search: Search, form: Form? = none }
+pub type App {
+  pub readonly mission: Mission,
+  search: Search,
+  form: Form? = none,
+  // How many forms Ctrl-N has opened. Each gets a new name, so it has none of the last one's
+  // cursors.
+  filled_count: Size = 0,
+}
   // The picker lists, and the form opens, only commands of the loaded dictionary that aren't
   // retired.
   claim @search.offers_from(@mission.dictionary)
@@ -70,10 +77,34 @@ pub fn show(edit app: App, now: Duration) {
       telemetry.log_panel(app.mission.log)
       telemetry.results_panel(app.mission.replies)
     })
+
+    if app.mission.procedure.current() is not none {
+      ui.label("Ctrl-N open or check the step  Ctrl-O skip it")
+    }
   })
 
+  procedure_keys(edit app, now)
   if ui.is_pressed(:char('q'), mods: :ctrl) { ui.quit() }
   key_help(app)
+}
+
+// They come before the widgets' own keys, so that they mean the same wherever the focus is.
+fn procedure_keys(edit app: App, now: Duration) {
+  if app.mission.procedure.steps.is_empty() { return }
+
+  ui.intercept_keys(event => {
+    match event {
+      :key(:char('n'), :ctrl) => if app.mission.try_step(now) is some(order) {
+        app.form = Form.filled(order)
+        app.filled_count += 1
+        command_form.focus_last_field(order)
+      }
+      :key(:char('o'), :ctrl) => app.mission.skip_step(now)
+      else => return false
+    }
+
+    true
+  })
 }
 
 // The library's own help would leave out Enter and the arrows, which belong to the fields.
@@ -85,7 +116,10 @@ fn key_help(app: App) {
 
 fn command_panel(edit app: App, now: Duration) {
   if edit app.form is some(form) {
-    command_form.show(edit form, edit app.mission, now)
+    ui.component(
+      "form {app.filled_count}",
+      () => command_form.show(edit form, edit app.mission, now),
+    )
     if ui.is_pressed(:escape) {
       app.form = none
       app.search = Search.new(app.mission.dictionary)

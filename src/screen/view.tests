@@ -6,6 +6,8 @@ const up = "\x1b[A"
 const down = "\x1b[B"
 const escape = "\x1b"
 const ctrl_d = "\x04"
+const ctrl_n = "\x0e"
+const ctrl_o = "\x0f"
 const ctrl_u = "\x15"
 const ctrl_x = "\x18"
 
@@ -434,4 +436,69 @@ test "a long step wraps, and Page Up still misses no line of the shorter log" {
   for record in operator.app.mission.log {
     expect record.event.line().split('[').all(part => seen.contains(part))
   }
+}
+
+test "Ctrl-N opens the step's form in place of any other, with the cursor after its last value" {
+  var operator = following("OBC_SET_CLOCK second=2e1 day=7")
+  _ = operator.press(
+    each(
+      "",
+      "fire",
+      "obc_ping\r",
+      "obc_set_watchdog\r9\r",
+      "cam_set_window\r1\r2\r3\r4",
+      "{ctrl_n}{up}5",
+      "{ctrl_n}\x01",
+    )
+  )
+
+  (records, has_pause) = (operator.app.mission.log.size, each(true, false))
+  if has_pause {
+    screen = operator.press(ctrl_n)
+    expect screen.contains("│day    7 ") and screen.contains("│second 20 ")
+    expect screen.contains("Enter send") and not screen.contains("REFUSED: ")
+    expect operator.app.mission.log.size == records
+  }
+
+  _ = operator.press(if has_pause { "9\r" } else { "{ctrl_n}9\r" })
+  expect operator.app.mission.log[records].event is :sent(1, "OBC_SET_CLOCK day=7 second=209", _)
+}
+
+test "the last field is in view, however many there are" {
+  (dictionary, line) = long_command(255)
+  var operator = following(line, dictionary)
+  _ = operator.press(each("", "set\r", ctrl_n + up.repeat(30)))
+  expect operator.press(ctrl_n).contains("│p254 254 ")
+  expect operator.press("\r").contains("PROCEDURE ENDED: 1 done")
+}
+
+test "the hints name the two keys, beside all the others" {
+  var operator = following(each("OBC_PING", "wait 5", "check mode safe"))
+  lines = operator.press("obc_reboot\r\r").lines()
+  expect lines[22..] == [
+    "Ctrl-N open or check the step  Ctrl-O skip it",
+    "Enter arm  Ctrl-X execute  Esc back  Ctrl-D disarm  PgUp/Dn log  Ctrl-Q quit",
+  ]
+}
+
+test "the two keys do nothing after the last step, or without a procedure" {
+  var operator = if each(true, false) { following("OBC_PING") } else { Operator.new() }
+  _ = operator.press("\r\r{escape}obc_reboot\r\r{each("", escape)}")
+  before = operator.render()
+  expect before.text().contains("ARMED 10.0 s") and not before.text().contains("Ctrl-N")
+
+  _ = operator.press(ctrl_n + ctrl_o)
+  expect operator.render().runs() == before.runs()
+}
+
+test "the two keys and the clock never arm or send anything" (moves: List<(Bool, Tenths)>) {
+  var operator = following("OBC_PING\nOBC_REBOOT\nwait 1\ncheck mode safe\n".repeat(3))
+  _ = operator.press("obc_reboot\r\r")
+  for (skips, pause) in moves.first_items(20) {
+    _ = operator.press(if skips { ctrl_o } else { ctrl_n })
+    _ = operator.wait(pause * 100ms)
+  }
+
+  expect operator.sent().is_empty()
+  expect operator.app.mission.log.count(record => record.event is :armed(_)) == 1
 }
