@@ -414,3 +414,128 @@ test "a wait goes by the arming window's clock"
       "T+0:01:45 PROCEDURE ENDED: 1 done, 0 skipped, 1 left, 0 off-procedure",
     ]
 }
+
+const ctrl_n = "\x0e"
+const ctrl_o = "\x0f"
+const ctrl_x = "\x18"
+
+// Follows the procedure with these keys, and returns the screen just before quitting.
+fn follow(procedure: Str, keys: Str) -> Text {
+  use_procedure(procedure)
+  Stdin.after(500ms, keys)
+  Stdin.after(900ms, quit)
+  (exit_code, shown) = tasks.all(main, () => {
+    _ = tasks.sleep(800ms)
+    screen()
+  })
+
+  expect exit_code == 0
+  shown
+}
+
+// Returns the session's lines in the log, without their times.
+fn debrief() -> List<Text> {
+  io.read_text("uplink.log").lines()[1..].map(line => copy line["T+0:00:00 ".size..])
+}
+
+const wake_up = "# Wake up\nOBC_PING\n\ncheck mode safe\n"
+
+test "Ctrl-N alone sends nothing and logs nothing" {
+  expect follow(wake_up, ctrl_n).contains("Step 1 of 2  OBC_PING")
+  expect debrief() == ["PROCEDURE ENDED: 0 done, 0 skipped, 2 left, 0 off-procedure"]
+}
+
+test "after the last step, no frame is off-procedure, and the counts aren't logged again" {
+  counts = "PROCEDURE ENDED: 2 done, 0 skipped, 0 left, 0 off-procedure"
+  expect follow(wake_up, "{ctrl_n}\r{ctrl_n}\r").contains(counts)
+  expect debrief() == [
+    "SENT #1 OBC_PING [eb900001000100200a6df4]",
+    "DONE #1 OBC_PING: acknowledged",
+    "STEP 1 DONE OBC_PING",
+    "STEP 2 DONE check mode safe",
+    counts,
+    "SENT #2 OBC_PING [eb90000200010032bfc21a]",
+    "DONE #2 OBC_PING: acknowledged",
+  ]
+}
+
+test "a burn of 15 for 1.5 is off-procedure, and its step stays current" {
+  procedure = "MODE_NOMINAL\nMODE_MANEUVER\nPROP_FIRE_THRUSTER nozzle=AFT duration=1.50\n"
+  wrong_burn = "\x1b[A\x1515\r\r{ctrl_x}"
+  _ = follow(
+    procedure,
+    "{ctrl_n}\r{ctrl_n}\r{ctrl_n}{ctrl_x}{wrong_burn}{ctrl_n}\r{ctrl_n}{ctrl_x}",
+  )
+  expect debrief()[6..] == [
+    "REFUSED PROP_FIRE_THRUSTER duration=1.5 nozzle=aft: it's hazardous, and isn't armed",
+    "ARMED PROP_FIRE_THRUSTER duration=15.0 nozzle=aft",
+    "SENT #3 PROP_FIRE_THRUSTER duration=15.0 nozzle=aft [eb9000030301020000009600000001e656d6a0]",
+    "DONE #3 PROP_FIRE_THRUSTER: fired for 15s",
+    "OFF-PROCEDURE #3 PROP_FIRE_THRUSTER",
+    "ARMED PROP_FIRE_THRUSTER duration=1.5 nozzle=aft",
+    "SENT #4 PROP_FIRE_THRUSTER duration=1.5 nozzle=aft [eb9000040301020000000f000000014ed87a4e]",
+    "DONE #4 PROP_FIRE_THRUSTER: fired for 1.5s",
+    "STEP 3 DONE PROP_FIRE_THRUSTER duration=1.5 nozzle=aft",
+    "PROCEDURE ENDED: 3 done, 0 skipped, 0 left, 1 off-procedure",
+  ]
+}
+
+test "a step that was refused and then failed is done by hand, after two recovery commands" {
+  by_hand = "\x1bcam_power_on\r\r\x1bcam_capture_test_pattern\r\r"
+  _ = follow("CAM_CAPTURE_TEST_PATTERN", "{ctrl_n}\r\x1bmode_nominal\r\r{ctrl_n}\r{by_hand}")
+  expect debrief().filter(line => not line.starts_with("SENT")) == [
+    "REFUSED CAM_CAPTURE_TEST_PATTERN: not allowed in safe mode, only in nominal/science",
+    "DONE #1 MODE_NOMINAL: in nominal mode",
+    "OFF-PROCEDURE #1 MODE_NOMINAL",
+    "FAILED #2 CAM_CAPTURE_TEST_PATTERN: the camera is off",
+    "DONE #3 CAM_POWER_ON: camera on",
+    "OFF-PROCEDURE #3 CAM_POWER_ON",
+    "DONE #4 CAM_CAPTURE_TEST_PATTERN: 1 image stored",
+    "STEP 1 DONE CAM_CAPTURE_TEST_PATTERN",
+    "PROCEDURE ENDED: 1 done, 0 skipped, 0 left, 2 off-procedure",
+  ]
+}
+
+test "a check that isn't met stays current, until it's skipped" {
+  procedure = "check battery 80\ncheck battery 81\ncheck mode nominal\nOBC_PING\n"
+  _ = follow(procedure, ctrl_n + ctrl_n + ctrl_o + ctrl_n)
+  expect debrief() == [
+    "STEP 1 DONE check battery 80",
+    "STEP 2 NOT MET check battery 81: the battery is at 80%",
+    "STEP 2 SKIPPED check battery 81",
+    "STEP 3 NOT MET check mode nominal: the craft is in safe mode",
+    "PROCEDURE ENDED: 1 done, 1 skipped, 2 left, 0 off-procedure",
+  ]
+}
+
+test "a wait ends by itself, and a frame that's sent during it doesn't count for the next step" {
+  use_procedure("OBC_PING\nwait 2\nOBC_PING\n")
+
+  // The session starts a little after the test does, once its files are open.
+  Stdin.after(3050ms, "{ctrl_n}\r")
+  Stdin.after(4050ms, "{ctrl_n}\r")
+  Stdin.after(6s, quit)
+  (exit_code, _) = tasks.all(main, () => {
+    _ = tasks.sleep(5s)
+    expect logged("uplink.log").last() == "T+0:00:04 OFF-PROCEDURE #2 OBC_PING"
+
+    _ = tasks.sleep(200ms)
+    expect logged("uplink.log").last() == "T+0:00:05 STEP 2 DONE wait 2"
+    expect screen().contains("Step 3 of 3  OBC_PING")
+  })
+
+  expect exit_code == 0
+  expect debrief().last() == "PROCEDURE ENDED: 2 done, 0 skipped, 1 left, 1 off-procedure"
+}
+
+test "skipping a step disarms it, so that it can't be executed as the next" {
+  shown = follow("DEPLOY_ANTENNA\nDEPLOY_ANTENNA\n", "{ctrl_n}\r{ctrl_o}{ctrl_x}")
+  expect shown.contains("Step 2 of 2")
+    and debrief() == [
+      "ARMED DEPLOY_ANTENNA",
+      "DISARMED DEPLOY_ANTENNA: the operator disarmed it",
+      "STEP 1 SKIPPED DEPLOY_ANTENNA",
+      "REFUSED DEPLOY_ANTENNA: it's hazardous, and isn't armed",
+      "PROCEDURE ENDED: 0 done, 1 skipped, 1 left, 0 off-procedure",
+    ]
+}
