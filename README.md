@@ -9,6 +9,7 @@ allow, and a hazardous command that wasn't armed in the last 10 seconds.
 
 It's laid out for 80 by 24 or larger. `--dictionary FILE` loads your own commands in place of the 216
 that are built in. The log is added to uplink.log, or to the file that `--log FILE` names.
+`--procedure FILE` follows a written procedure.
 
 | Key | What it does |
 |-|-|
@@ -16,6 +17,8 @@ that are built in. The log is added to uplink.log, or to the file that `--log FI
 | Enter | Chooses a command, or goes to the next parameter. In the last, it sends the command, or arms a hazardous one |
 | Ctrl-X | Executes the hazardous command that's in the form |
 | Ctrl-D | Disarms |
+| Ctrl-N | Opens the form for the procedure's current step, filled in, or tests its check |
+| Ctrl-O | Disarms, and skips the procedure's current step |
 | Esc | Goes back to the search |
 | Page Up, Page Down | Scroll the log |
 | Ctrl-Q | Quits |
@@ -27,6 +30,42 @@ that are built in. The log is added to uplink.log, or to the file that `--log FI
 
 An orbit takes six minutes, of which two are in eclipse. Deploy the solar panels before you switch
 much on: below 20% of its battery, the craft falls back to safe mode by itself.
+
+## Following a procedure
+The sample goes from launch to a downlinked image.
+
+    tmp/main --procedure procedures/first_image.txt
+
+The current step and the next are shown above the log.
+
+1. Step 1 is a ping. Press Ctrl-N to open its form, and Enter to send it.
+2. Step 2 checks the mode. Press Ctrl-N. Step 3 then counts down five seconds by itself.
+3. Steps 4 and 5 deploy the panels and the antenna, which are hazardous. For each, press Ctrl-N,
+   Enter to arm it and Ctrl-X to execute it.
+4. Step 6 checks the battery. Press Ctrl-N.
+5. Press Ctrl-N and Enter for each of steps 7 to 14. Step 10 takes the picture, and step 13 is answered
+   `1 image sent`. The screen ends with `PROCEDURE ENDED: 14 done, 0 skipped, 0 left, 0 off-procedure`.
+
+A procedure has one step on each line. Blank lines and whole-line `#` comments don't count. A mistake
+stops the console from starting, with the line's number and the reason. So does a file that's
+unreadable, has no steps or is the log.
+
+| Step | It's done when |
+|-|-|
+| `PROP_FIRE_THRUSTER duration=1.5 nozzle=aft` | That command goes out with those values, and the craft answers DONE. Typing it by hand counts too. Each parameter comes once, in any order, and is read as in the form |
+| `wait SECONDS`, from 1 to 86400 | That long has passed since it became current |
+| `check mode MODE` | Ctrl-N finds the craft in that mode |
+| `check battery PERCENT`, from 0 to 100 | Ctrl-N finds the percentage shown at least that high |
+
+A step stays current until it's done or skipped. Any other command can still be sent, for recovery,
+and its frame is marked as off-procedure. After the last step, the two keys do nothing and no frame is
+marked. The log is the debrief, and gets lines like these:
+
+    STEP 1 DONE OBC_PING
+    STEP 2 NOT MET check battery 81: the battery is at 80%
+    OFF-PROCEDURE #2 OBC_REPORT_HEALTH
+    STEP 2 SKIPPED check battery 81
+    PROCEDURE ENDED: 1 done, 1 skipped, 0 left, 1 off-procedure
 
 ## The dictionary
 A command is a line of `OPCODE | NAME | MODES | FLAGS | SUMMARY`, with its parameters and its effect

@@ -539,3 +539,14 @@ test "skipping a step disarms it, so that it can't be executed as the next" {
       "PROCEDURE ENDED: 0 done, 1 skipped, 1 left, 0 off-procedure",
     ]
 }
+
+const sample_procedure: Str = embed "../procedures/first_image.txt"
+
+test "README.md's walk through the sample procedure downlinks an image" {
+  use_procedure(sample_procedure)
+  Stdin.after(1s, "{ctrl_n}\r{ctrl_n}")
+  Stdin.after(7s, "{ctrl_n}\r{ctrl_x}".repeat(2) + ctrl_n + "{ctrl_n}\r".repeat(8) + quit)
+  expect main() == 0
+  expect debrief().has("DONE #10 COMM_DOWNLINK_IMAGES: 1 image sent")
+  expect debrief().last() == "PROCEDURE ENDED: 14 done, 0 skipped, 0 left, 0 off-procedure"
+}
