@@ -10,7 +10,7 @@ import /src/uplink/gate { Cleared, Gate, Refusal }
 import ./log { Cause, Event, Record, Reply }
 import ./order { Order, asks_for, in_words }
 import ./procedure { Ending, Procedure }
-import ./step { Step }
+import ./step { Step, are_from }
 
 pub type Mission {
   pub readonly dictionary: Dictionary,
@@ -29,6 +29,7 @@ pub type Mission {
     @log.size >= old @log.size and @log[..old @log.size] == old @log
   }
   claim every method { identical(@dictionary, old @dictionary) }
+  claim are_from(@procedure.steps, @dictionary)
   // Only sending adds a reply or a SENT line.
   claim every method except [send, uplink] { @replies == old @replies }
   claim every method except [send, uplink, record] { sent_count(@log) == sent_count(old @log) }
@@ -48,6 +49,8 @@ pub type Mission {
   }
 
 pub fn Mission.new(take dictionary: Dictionary, take steps: List<Step> = []) -> Mission {
+  proved require are_from(steps, dictionary)
+
   Mission { dictionary, procedure: Procedure.new(steps) }
 }
 
@@ -59,6 +62,12 @@ fn mode_at(craft: Craft, now: Duration) -> Mode {
 }
 
 spec fn sent_count(log: [Record]) -> Int { log.count(record => record.event is :sent(_, _, _)) }
+
+spec fn are_about_procedure(records: [Record]) -> Bool {
+  every record in records {
+    record.event is :step_ended(_, _, _) | :off_procedure(_, _) | :procedure_ended(_)
+  }
+}
 
 // The thruster hasn't fired since then, and nothing has been deployed.
 spec fn is_unspent(craft: Craft, earlier: Craft) -> Bool {
@@ -187,7 +196,7 @@ pub fn Mission.end(edit self, now: Duration) {
   }
 }
 
-// Sends the order or refuses it.
+// Sends the order or refuses it. Only the procedure's lines come after the record of how it ended.
 pub fn Mission.send(edit self, order: Order, now: Duration) {
   proved require @dictionary.entries.has(order.entry)
 
@@ -232,12 +241,14 @@ pub fn Mission.send(edit self, order: Order, now: Duration) {
   // The log has the very bytes that were sent, with the number and the words that they stand for,
   // or else a refusal.
   claim after Craft.receive(_, _, bytes) returned _ {
-    @log.size >= old @log.size + 2
-      and @log[@log.size - 2].event is :sent(sequence, words, logged)
-      and logged == bytes
-      and frame.decode(bytes) returns received
-      and sequence == received.sequence
-      and is_worded(words, received.command, @dictionary)
+    any at in old @log.size..@log.size - 1 {
+      @log[at].event is :sent(sequence, words, logged)
+        and logged == bytes
+        and frame.decode(bytes) returns received
+        and sequence == received.sequence
+        and is_worded(words, received.command, @dictionary)
+        and are_about_procedure(@log[at + 2..])
+    }
   }
 
   claim if Craft.receive never called {

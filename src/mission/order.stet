@@ -62,6 +62,10 @@ pub fn Order.command(self) -> Command {
 
 // Returns whether the two orders ask for the same command and values, however they're spelled.
 pub fn Order.is_same_as(self, other: Order) -> Bool {
+  claim every command: Command {
+    if asks_for(other, command) { result == asks_for(self, command) }
+  }
+
   (@command() == other.command()) catch _ { false }
 }
 

@@ -4,7 +4,7 @@ pub module
 import /src/dictionary/dictionary { Dictionary, Entry, Mode }
 import /src/uplink/gate
 import ./order { Order }
-import ./step { Percent, Seconds, Step }
+import ./step { Percent, Seconds, Step, are_from }
 
 pub data BadLine { number: Int, reason: Text }
 
@@ -14,6 +14,8 @@ const byte_order_mark = "\u{feff}"
 
 // One mistake rejects the whole text, so that it isn't met halfway through a rehearsal.
 pub fn parse(text: Str, dictionary: Dictionary) -> List<Step> {
+  claim if succeeds { are_from(result, dictionary) }
+
   var steps = List<Step>()
   for index, line in text.trim_prefix(byte_order_mark).lines() {
     words = line.words().list()

@@ -2,7 +2,7 @@
 pub module
 
 import /src/craft/craft { Craft }
-import /src/dictionary/dictionary { Mode }
+import /src/dictionary/dictionary { Dictionary, Mode }
 import ./order { Order }
 
 pub type Step = command(Order) | wait(Seconds) | check(Check)
@@ -28,5 +28,14 @@ pub fn Check.shortfall(self, craft: Craft) -> Text? {
     :battery(percent) if craft.battery.percent() < percent =>
       "the battery is at {craft.battery.percent()}%"
     :mode(_) | :battery(_) => none
+  }
+}
+
+// Each command among the steps is one of this dictionary's, and is still in use.
+pub spec fn are_from(steps: [Step], dictionary: Dictionary) -> Bool {
+  every step in steps {
+    if step is :command(order) {
+      dictionary.entries.has(order.entry) and not order.entry.is_retired
+    }
   }
 }

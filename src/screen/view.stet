@@ -4,7 +4,7 @@ pub module
 import extra/term_ui as ui
 import /src/dictionary/dictionary { Dictionary }
 import /src/mission/mission { Mission }
-import /src/mission/step { Step }
+import /src/mission/step { Step, are_from }
 import ./command_form { Form }
 import ./command_picker { Search }
 import ./procedure_bar
@@ -31,6 +31,8 @@ pub type App {
   }
 
 pub fn App.new(take dictionary: Dictionary, take steps: List<Step> = []) -> App {
+  proved require are_from(steps, dictionary)
+
   App { search: Search.new(dictionary), mission: Mission.new(dictionary, steps) }
 }
 
