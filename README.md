@@ -132,6 +132,17 @@ a choice as its position, from 0.
 **The picker**
 - It lists and opens only commands from the loaded dictionary, and never a retired one.
 
+**Procedures**
+- The log ends steps one at a time and in order, from step 1, and never one twice.
+- A step is logged as done only if it happened while it was current. For a command, the two records
+  before it are a frame with that command and those values, and the craft's DONE for that frame. For a
+  check, the craft passes it at that moment. For a wait, its whole time has passed since the step before
+  it ended, or since the session began.
+- A procedure never arms or sends anything by itself: that takes Enter or Ctrl-X in the form. Ctrl-N
+  opens only commands from the loaded dictionary, and never a retired one.
+- After a tick, no wait whose time is up is still current.
+- Ctrl-N and waits leave an arming as it is, and skipping a step leaves nothing armed.
+
 **The log**
 - Each attempt to send adds either a refusal, or one SENT record with the exact bytes that the craft
   received. That record has the number that's in those bytes, and the dictionary's names for their
@@ -146,16 +157,19 @@ a choice as its position, from 0.
   passes, only a low battery changes its mode.
 
 ### Where the proofs stop
-They start from the loaded dictionary and the text in the form, and end at the frame's bytes and the
-records in memory. They don't rule out a panic, which would end the program. That time never goes
-back is checked at run time.
+They start from the loaded dictionary, the loaded procedure and the text in the form, and end at the
+frame's bytes and the records in memory. They don't rule out a panic, which would end the program. That
+time never goes back is checked at run time.
 
 These are only tested:
 - Reading the dictionary's file, including its modes, flags and ranges, and that no command takes
   lines from under a heading that's commented out.
+- Reading a procedure's file, including its values and the reasons for its mistakes.
+- That a command or a check that did happen is logged as done, which frames are marked as off-procedure,
+  the NOT MET lines, and that the counts are right and are logged once.
 - Which names match a search and in what order, and that Enter opens the highlighted one.
 - That each key does what the table above says, that a choice's name is accepted, and drawing the
-  screen, including the banner.
+  screen, including the banner and the procedure's rows.
 - Writing a value as text, and turning a record into its line.
 - The words of a refusal, including which condition a number that can't be read is told.
 - That the session's times all count from the same start.

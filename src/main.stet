@@ -13,6 +13,7 @@ import ./dictionary/dictionary { Dictionary }
 import ./dictionary/file as dictionary_file
 import ./log_file { LogFile }
 import ./mission/mission { Mission }
+import ./mission/procedure { Procedure }
 import ./mission/procedure_file
 import ./mission/step { Step }
 import ./screen/view { App }
@@ -23,7 +24,10 @@ import ./uplink/gate { Gate }
 claim never uses Craft.receive except [Mission.send]
 claim never uses Gate.arm except [Mission.arm]
 
-// Likewise, the view's claims about keys and times cover every order.
+// Likewise, the mission's condition for calling a step done covers every step.
+claim never uses Procedure.end_step except [Mission.end_step]
+
+// And the view's claims about keys and times cover every order.
 claim never uses Mission.send except [view.show]
 claim never uses Mission.arm except [view.show]
 

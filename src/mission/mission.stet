@@ -5,7 +5,7 @@ pub module
 
 import /src/craft/craft { Craft }
 import /src/dictionary/dictionary { Dictionary, Mode }
-import /src/uplink/frame { Command }
+import /src/uplink/frame { Command, Frame }
 import /src/uplink/gate { Cleared, Gate, Refusal }
 import ./log { Cause, Event, Record, Reply }
 import ./order { Order, asks_for, in_words }
@@ -30,6 +30,19 @@ pub type Mission {
   }
   claim every method { identical(@dictionary, old @dictionary) }
   claim are_from(@procedure.steps, @dictionary)
+  claim every method { identical(@procedure.steps, old @procedure.steps) }
+  // The log ends steps 1, 2, 3 and so on, each once, up to the one before the current step.
+  claim ended_count(@log) == @procedure.number() - 1
+  claim every at, record in @log {
+    if record.event is :step_ended(number, _, _) { number == ended_count(@log[..at]) + 1 }
+  }
+  // A step is current from the time that the log gives for the end of the one before.
+  claim every record in @log {
+    if record.event is :step_ended(number, _, _) and number == @procedure.number() - 1 {
+      record.time == @procedure.since
+    }
+  }
+  claim if @procedure.number() == 1 { @procedure.since == 0s }
   // Only sending adds a reply or a SENT line.
   claim every method except [send, uplink] { @replies == old @replies }
   claim every method except [send, uplink, record] { sent_count(@log) == sent_count(old @log) }
@@ -63,6 +76,14 @@ fn mode_at(craft: Craft, now: Duration) -> Mode {
 
 spec fn sent_count(log: [Record]) -> Int { log.count(record => record.event is :sent(_, _, _)) }
 
+spec fn ended_count(log: [Record]) -> Int {
+  log.count(record => record.event is :step_ended(_, _, _))
+}
+
+spec fn is_wait_over(procedure: Procedure, now: Duration) -> Bool {
+  procedure.current() is some(:wait(seconds)) and procedure.since + seconds * 1s <= now
+}
+
 spec fn are_about_procedure(records: [Record]) -> Bool {
   every record in records {
     record.event is :step_ended(_, _, _) | :off_procedure(_, _) | :procedure_ended(_)
@@ -88,15 +109,36 @@ pub fn Mission.advance(edit self, now: Duration) {
   claim @now == now
   claim @gate.armed == old @gate.armed
   claim @craft.mode == mode_at(old @craft, now)
+  claim @craft.second >= now.seconds()
+  claim @procedure.tally.skipped == old @procedure.tally.skipped
+
+  // No wait is left once its time is up, and nothing else ends a step here.
+  claim not is_wait_over(@procedure, now)
+  claim is_wait_over(old @procedure, now) or identical(@procedure, old @procedure)
 
   @now = now
-
-  // A wait ends at its own time, however late that's noticed, so a run of waits doesn't drift. This
-  // comes first to keep the log's times in order.
-  while @procedure.wait_end() is some(time) and time <= now { @end_step(:done, time) }
-
+  @end_waits()
   if @craft.advance(now) is some(time) { @record(:fell_back(time)) }
   if @countdown() is none { @record_disarming(@armed_summary.take(), :expired) }
+}
+
+// A wait ends at its own time, however late that's noticed, so a run of waits doesn't drift. That
+// may be before now, so this has to come before any other record of the same tick or key.
+fn Mission.end_waits(edit self) {
+  claim identical(self, Mission { ..old self, procedure: @procedure, log: @log })
+  claim @procedure.tally.skipped == old @procedure.tally.skipped
+  claim not is_wait_over(@procedure, @now)
+  claim is_wait_over(old @procedure, @now) or identical(@procedure, old @procedure)
+
+  while @procedure.wait_end() is some(time) and time <= @now {
+    invariant identical(self, Mission { ..old self, procedure: @procedure, log: @log })
+    invariant identical(@procedure.steps, old @procedure.steps)
+    invariant @procedure.tally.skipped == old @procedure.tally.skipped
+    invariant is_wait_over(old @procedure, @now) or identical(@procedure, old @procedure)
+    invariant (old @log).is_prefix_of(@log) and sent_count(@log) == sent_count(old @log)
+
+    @end_step(:done, time)
+  }
 }
 
 // Returns what's armed, and how long is left to execute it.
@@ -119,6 +161,7 @@ pub fn Mission.verdict(self) -> Event? {
 pub fn Mission.arm(edit self, order: Order, now: Duration) {
   proved require @dictionary.entries.has(order.entry)
 
+  claim before Mission.advance(_, time) { time == now }
   claim Craft.receive never called
   claim @log.size > old @log.size
   claim if @gate.armed is some(arming) {
@@ -150,7 +193,9 @@ pub fn Mission.arm(edit self, order: Order, now: Duration) {
 }
 
 pub fn Mission.disarm(edit self, now: Duration) {
+  claim before Mission.advance(_, time) { time == now }
   claim @gate.armed is none
+  claim is_wait_over(old @procedure, now) or identical(@procedure, old @procedure)
 
   @advance(now)
   @gate.disarm()
@@ -159,6 +204,9 @@ pub fn Mission.disarm(edit self, now: Duration) {
 
 // Tests the current step if it's a check. If it's a command, returns it for the operator to send.
 pub fn Mission.try_step(edit self, now: Duration) -> Order? {
+  claim before Mission.advance(_, time) { time == now }
+  claim @gate.armed == old @gate.armed
+
   @advance(now)
   step = try @procedure.current()
   match step {
@@ -176,6 +224,9 @@ pub fn Mission.try_step(edit self, now: Duration) -> Order? {
 
 // It disarms, so that a step that was armed and then skipped can't still be executed.
 pub fn Mission.skip_step(edit self, now: Duration) {
+  claim before Mission.advance(_, time) { time == now }
+  claim if @procedure.tally.skipped > old @procedure.tally.skipped { @gate.armed is none }
+
   @advance(now)
   if @procedure.current() is none { return }
 
@@ -227,6 +278,7 @@ pub fn Mission.send(edit self, order: Order, now: Duration) {
       and gate.is_armed(old @gate.armed, arming.command, now)
   }
 
+  claim before Mission.advance(_, time) { time == now }
   claim Craft.receive.calls.size <= 1
   claim @gate.armed is none
 
@@ -269,11 +321,15 @@ pub fn Mission.send(edit self, order: Order, now: Duration) {
 
   // Saying this here makes the proof several times quicker.
   prove sent_count(@log) == sent_count(old @log)
-  @uplink(order, take cleared)
+  reply = @uplink(order, take cleared)
+  spec sent_at = @log.size - 2
+  @compare_with_step(order, reply)
+  prove @log[sent_at].event is :sent(_, _, _) and are_about_procedure(@log[sent_at + 2..])
 }
 
-fn Mission.uplink(edit self, order: Order, take cleared: Cleared<Command>) {
+fn Mission.uplink(edit self, order: Order, take cleared: Cleared<Command>) -> Reply {
   claim sent_count(@log) == sent_count(old @log) + 1
+  claim @replies.last() == result
 
   sequence = @next_sequence
   bytes = gate.to_frame(take cleared, sequence)
@@ -283,11 +339,15 @@ fn Mission.uplink(edit self, order: Order, take cleared: Cleared<Command>) {
   @replies.push(reply)
   @next_sequence = sequence +% 1
   @record(:replied(reply))
-  @compare_with_step(order, reply)
+  reply
 }
 
 // The step's own command isn't off-procedure if it fails, since it was the right one to send.
 fn Mission.compare_with_step(edit self, order: Order, reply: Reply) {
+  proved require @replies.last() == reply and has_just_sent(@log, order, reply)
+  claim are_about_procedure(@log[old @log.size..])
+  claim identical(self, Mission { ..old self, procedure: @procedure, log: @log })
+
   step = @procedure.current() else return
   if not (step is :command(wanted) and wanted.is_same_as(order)) {
     @procedure.count_off_procedure()
@@ -297,7 +357,37 @@ fn Mission.compare_with_step(edit self, order: Order, reply: Reply) {
   }
 }
 
+// The log's last records are this order's frame, and the craft's answer to it.
+spec fn has_just_sent(log: [Record], order: Order, reply: Reply) -> Bool {
+  log.size >= 2
+    and log[log.size - 1].event == :replied(reply)
+    and log[log.size - 2].event is :sent(_, _, bytes)
+    and any sent: Frame {
+      frame.spells(bytes, sent)
+        and sent.sequence == reply.sequence
+        and asks_for(order, sent.command)
+    }
+}
+
+// The step happened at this time, while it was current. A command's records are the log's last, so
+// they came after the end of the step before.
+spec fn Mission.has_done(self, step: Step, time: Duration) -> Bool {
+  match step {
+    :command(order) => time == @now
+      and @replies.last() is some(reply)
+      and reply.outcome is :done(_)
+      and has_just_sent(@log, order, reply)
+    :wait(seconds) => time == @procedure.since + seconds * 1s and time <= @now
+    :check(check) => time == @now and @craft.second >= @now.seconds() and check.is_met_by(@craft)
+  }
+}
+
 fn Mission.end_step(edit self, ending: Ending, time: Duration) {
+  proved require @procedure.current() is some(step)
+    and (ending == :skipped or @has_done(step, time))
+  claim old @procedure.current() is some(step)
+    and @log[old @log.size].event == :step_ended(old @procedure.number(), ending, step.text())
+
   step = @procedure.current() else panic("no step is current")
   @log.push(Record { time, event: :step_ended(@procedure.number(), ending, step.text()) })
   @procedure.end_step(ending, time)
@@ -314,4 +404,8 @@ fn Mission.record_disarming(edit self, take armed: Text?, cause: Cause) {
   if armed is some(summary) { @record(:disarmed(summary, cause)) }
 }
 
-fn Mission.record(edit self, take event: Event) { @log.push(Record { time: @now, event }) }
+fn Mission.record(edit self, take event: Event) {
+  proved require event is not :step_ended(_, _, _)
+
+  @log.push(Record { time: @now, event })
+}

@@ -39,7 +39,7 @@ pub fn Procedure.wait_end(self) -> Duration? {
   @since + seconds * 1s
 }
 
-internal fn Procedure.end_step(edit self, ending: Ending, time: Duration) {
+pub fn Procedure.end_step(edit self, ending: Ending, time: Duration) {
   require @current() is not none
 
   match ending {

@@ -21,8 +21,17 @@ pub fn Step.text(self) -> Text {
   }
 }
 
+pub spec fn Check.is_met_by(self, craft: Craft) -> Bool {
+  match self {
+    :mode(mode) => craft.mode == mode
+    :battery(percent) => craft.battery.percent() >= percent
+  }
+}
+
 // Returns why the craft doesn't pass the check, or none if it does.
 pub fn Check.shortfall(self, craft: Craft) -> Text? {
+  claim (result is none) == @is_met_by(craft)
+
   match self {
     :mode(mode) if craft.mode != mode => "the craft is in {craft.mode.name} mode"
     :battery(percent) if craft.battery.percent() < percent =>

@@ -37,6 +37,13 @@ pub fn show(edit form: Form, edit mission: Mission, now: Duration) {
     ui.text_input returned true or ui.is_pressed(:enter, :plain, _) returned true
   }
 
+  // Only Enter or Ctrl-X in the form sends, so a form that a procedure has filled in waits for one.
+  claim before Mission.send(_, _, _) {
+    ui.text_input returned true
+      or ui.is_pressed(:enter, :plain, _) returned true
+      or ui.is_pressed(:char('x'), :ctrl, _) returned true
+  }
+
   is_hazardous = form.order.entry.is_hazardous
   title = copy form.order.entry.name
   ui.panel(title, width: :fill, height: :fill, () => {

@@ -16,6 +16,8 @@ pub spec fn Search.offers_from(self, dictionary: Dictionary) -> Bool {
 }
 
 pub fn Search.new(dictionary: Dictionary) -> Search {
+  claim result.offers_from(dictionary)
+
   Search { matches: picker.search(dictionary, "") }
 }
 

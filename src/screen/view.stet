@@ -80,33 +80,23 @@ pub fn show(edit app: App, now: Duration) {
       telemetry.results_panel(app.mission.replies)
     })
 
-    if app.mission.procedure.current() is not none {
-      ui.label("Ctrl-N open or check the step  Ctrl-O skip it")
-    }
+    procedure_keys(edit app, now)
   })
 
-  procedure_keys(edit app, now)
   if ui.is_pressed(:char('q'), mods: :ctrl) { ui.quit() }
   key_help(app)
 }
 
-// They come before the widgets' own keys, so that they mean the same wherever the focus is.
 fn procedure_keys(edit app: App, now: Duration) {
-  if app.mission.procedure.steps.is_empty() { return }
+  if app.mission.procedure.current() is none { return }
 
-  ui.intercept_keys(event => {
-    match event {
-      :key(:char('n'), :ctrl) => if app.mission.try_step(now) is some(order) {
-        app.form = Form.filled(order)
-        app.filled_count += 1
-        command_form.focus_last_field(order)
-      }
-      :key(:char('o'), :ctrl) => app.mission.skip_step(now)
-      else => return false
-    }
-
-    true
-  })
+  ui.label("Ctrl-N open or check the step  Ctrl-O skip it")
+  if ui.is_pressed(:char('o'), mods: :ctrl) { app.mission.skip_step(now) }
+  if ui.is_pressed(:char('n'), mods: :ctrl) and app.mission.try_step(now) is some(order) {
+    app.form = Form.filled(order)
+    app.filled_count += 1
+    command_form.focus_last_field(order)
+  }
 }
 
 // The library's own help would leave out Enter and the arrows, which belong to the fields.
