@@ -1,6 +1,7 @@
 #!/usr/bin/env python3
 """Runs the built program on the largest dictionary: every opcode is in use, and the last command has
-as many parameters as a frame can carry. Checks the logged frame against Python's own encoding."""
+as many parameters as a frame can carry. Checks the logged frame against Python's own encoding. Then
+does the same from a procedure that has every command in it."""
 import fcntl
 import os
 import pty
@@ -21,36 +22,51 @@ values = [at - 127 for at in range(255)]
 body = struct.pack(">HHHB255i", 0xEB90, 1, 0xFFFF, 255, *values)
 frame = body + struct.pack(">I", zlib.crc32(body))
 
-ours, theirs = pty.openpty()
-fcntl.ioctl(ours, termios.TIOCSWINSZ, struct.pack("HHHH", 24, 80, 0, 0))
-command = [os.environ["PROGRAM"], "--dictionary", "team.txt", "--log", "team.log"]
-program = subprocess.Popen(command, stdin=theirs, stdout=theirs, stderr=theirs, start_new_session=True)
-output = bytearray()
+with open("steps.txt", "w") as file:
+    settings = [f"p{at}={value}" for at, value in enumerate(values)]
+    file.write(f"COMMAND_65535 {' '.join(reversed(settings))}\n")
+    for opcode in range(0xFFFF):
+        file.write(f"COMMAND_{opcode}\nwait 86400\n")
 
 
-def read_until(is_done):
-    deadline = time.monotonic() + 60
-    while not is_done():
-        assert time.monotonic() < deadline, output[-2000:]
-        if select.select([ours], [], [], 0.05)[0]:
-            output.extend(os.read(ours, 65536))
+def rehearse(log_name, options, keys):
+    """Types keys that should send the last command, quits, and returns the log."""
+    ours, theirs = pty.openpty()
+    fcntl.ioctl(ours, termios.TIOCSWINSZ, struct.pack("HHHH", 24, 80, 0, 0))
+    command = [os.environ["PROGRAM"], "--dictionary", "team.txt", "--log", log_name, *options]
+    program = subprocess.Popen(command, stdin=theirs, stdout=theirs, stderr=theirs, start_new_session=True)
+    output = bytearray()
+
+    def read_until(is_done):
+        deadline = time.monotonic() + 60
+        while not is_done():
+            assert time.monotonic() < deadline, output[-2000:]
+            if select.select([ours], [], [], 0.05)[0]:
+                output.extend(os.read(ours, 65536))
+
+    def log():
+        with open(log_name) as file:
+            return file.read()
+
+    try:
+        read_until(lambda: b"(65536)" in output)
+        os.write(ours, keys)
+
+        # The log has to be there while the program is still running.
+        read_until(lambda: "DONE #1 COMMAND_65535" in log())
+        assert f"p254=127 [{frame.hex()}]" in log(), log()
+
+        os.write(ours, b"\x11")
+        read_until(lambda: program.poll() is not None)
+        assert program.returncode == 0
+        return log()
+    finally:
+        program.kill()
 
 
-def log():
-    with open("team.log") as file:
-        return file.read()
+rehearse("team.log", [], b"command_65535\r" + "".join(f"{value}\r" for value in values).encode())
 
-
-try:
-    read_until(lambda: b"(65536)" in output)
-    os.write(ours, b"command_65535\r" + "".join(f"{value}\r" for value in values).encode())
-
-    # The log has to be there while the program is still running.
-    read_until(lambda: "DONE #1 COMMAND_65535" in log())
-    assert f"p254=127 [{frame.hex()}]" in log(), log()
-
-    os.write(ours, b"\x11")
-    read_until(lambda: program.poll() is not None)
-    assert program.returncode == 0
-finally:
-    program.kill()
+# Ctrl-N, Enter and Ctrl-O.
+debrief = rehearse("steps.log", ["--procedure", "steps.txt"], b"\x0e\r\x0f")
+assert f"STEP 1 DONE COMMAND_65535 {' '.join(settings)}\n" in debrief, debrief
+assert debrief.endswith("PROCEDURE ENDED: 1 done, 1 skipped, 131069 left, 0 off-procedure\n"), debrief
