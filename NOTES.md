@@ -1,7 +1,13 @@
 # Notes
 
 ## Open questions
-None.
+- May a keep-alive wait while a command is armed? The ticket wants it within 0.1 s, but a ping there
+  would have to cancel the arming (rule 3), which the operator would then redo (rule 15). So it waits,
+  and the link can stay quiet for up to 10 seconds after the latest arming. To ping on time, SPEC.md
+  would have to let a keep-alive come between an arming and its execution.
+- Should `--keep-alive` refuse an OBC_PING that has a `does`? It isn't among the ticket's conditions, so
+  it's accepted, and each keep-alive has that effect. One such as `does reboot` would undo the
+  operator's work on the craft, which is the one exception to rule 15.
 
 ## Rules that must always hold
 1. A command goes out only if every parameter is within its dictionary range, and the craft is at
@@ -11,6 +17,7 @@ None.
    execution. Setting the computer's clock doesn't change the window, and it runs on while the
    computer sleeps or the program is suspended.
 3. Any other command between the arming and the execution cancels the arming, even if it's refused.
+   A keep-alive is a command too, so none goes out while an arming's window is open.
 4. Encoding a command into a frame and decoding it gives back the same command and values. The frame
    is the team's, as README.md lays it out.
 5. The picker offers only commands from the loaded dictionary, and never a retired one.
@@ -26,6 +33,8 @@ None.
 12. A procedure's steps end one at a time, in order. One is logged as done only if it really happened
     while it was current.
 13. A procedure never arms or sends anything by itself.
+14. A keep-alive never goes out sooner than its SECONDS after the last frame, or after the session began.
+15. A keep-alive never ends a step, and never makes the operator redo anything.
 
 ## Other rules
 - A command has to be legal when it's armed, and again when it's executed. A refused execution uses
@@ -68,11 +77,18 @@ None.
   or a check is only digits. A step may be indented, and can't have a comment after it. A mistake's
   line number counts every line of the file.
 - A step's values are shown, filled in and compared as the log writes them, so `1.50` is `1.5`.
-- A command counts for its step even if it was armed before that step was current. Any other frame is
-  off-procedure, even if it fails on board. A refusal or an arming never is, since it sends no frame.
+- A command counts for its step even if it was armed before that step was current. Any other frame of
+  the operator's is off-procedure, even if it fails on board. A refusal or an arming never is, since it
+  sends no frame.
 - A wait ends at the moment that its time is up, even while the computer sleeps or the program is
   suspended. Its line has that time, and a wait that follows it counts from then.
 - A wait's countdown can outlast it by 0.1 s. Keys and the session's end go by their own time, so
   Ctrl-O just after a wait is up skips the step that follows it.
 - Ending a step leaves the form as it is. A step that's current at the session's end counts as left.
 - A step that's too long for two rows ends in `…`, and so does a next step that's too long for one.
+- A keep-alive that waited for an arming goes out within 0.1 s of the arming's end, unless that ended
+  in a frame. A late Ctrl-X is still told that the window has closed, even after a keep-alive.
+- The count to a keep-alive starts when a frame really goes out, even one that fails on board, and not
+  when it was due. An arming doesn't start it again. No keep-alive is sent as the session ends.
+- A wrong SECONDS exits with code 2, as any wrong option does. If OBC_PING is unfit in several ways, the
+  first is named: retired, hazardous, parameters, and then modes.
