@@ -1,0 +1,26 @@
+// The ping that the console sends by itself, when the link has been quiet.
+pub module
+
+import /src/dictionary/dictionary { Dictionary, Entry, Mode }
+
+pub type Interval = Int where 1 <= it <= 3600
+
+pub data KeepAlive { ping: Entry, seconds: Interval }
+
+// Why a dictionary can't be used for keep-alives.
+pub table Problem | message: LogLine {
+  missing         | "OBC_PING isn't in the dictionary"
+  retired         | "OBC_PING is retired"
+  hazardous       | "OBC_PING is hazardous"
+  has_parameters  | "OBC_PING has parameters"
+  limited_modes   | "OBC_PING isn't allowed in every mode"
+}
+
+pub fn KeepAlive.new(dictionary: Dictionary, seconds: Interval) -> KeepAlive {
+  ping = dictionary.find_by_name("OBC_PING") else fail Problem.missing
+  if ping.is_retired { fail Problem.retired }
+  if ping.is_hazardous { fail Problem.hazardous }
+  if not ping.parameters.is_empty() { fail Problem.has_parameters }
+  if not Mode.all.all(mode => ping.modes.has(mode)) { fail Problem.limited_modes }
+  KeepAlive { ping, seconds }
+}
