@@ -17,6 +17,7 @@ pub type Event =
   | armed(command: Text)
   | disarmed(command: Text, cause: Cause)
   | replied(Reply)
+  | kept_alive(sequence: u16)
   | fell_back(time: Duration)
   | step_ended(number: Int, ending: Ending, step: Text)
   | not_met(number: Int, step: Text, reason: Text)
@@ -45,6 +46,7 @@ pub fn Event.line(self) -> Text {
       :done(what) => "DONE #{reply.sequence} {reply.name}: {what}"
       :failed(why) => "FAILED #{reply.sequence} {reply.name}: {why}"
     }
+    :kept_alive(sequence) => "KEEP-ALIVE #{sequence}"
     :fell_back(time) =>
       "ALERT the battery ran low at {clock_text(time)}, so the craft is in safe mode"
     :step_ended(number, ending, step) => "STEP {number} {ending.word} {step}"

@@ -7,6 +7,7 @@ import /src/craft/craft { Craft }
 import /src/dictionary/dictionary { Dictionary, Mode }
 import /src/uplink/frame { Command, Frame }
 import /src/uplink/gate { Cleared, Gate, Refusal }
+import ./keep_alive { KeepAlive }
 import ./log { Cause, Event, Record, Reply }
 import ./order { Order, asks_for, in_words }
 import ./procedure { Ending, Procedure }
@@ -15,6 +16,7 @@ import ./step { Step, are_from }
 pub type Mission {
   pub readonly dictionary: Dictionary,
   pub readonly procedure: Procedure,
+  pub readonly keep_alive: KeepAlive?,
   pub readonly now: Duration = 0s,
   pub readonly craft: Craft = Craft.new(),
   pub readonly log: List<Record> = [],
@@ -23,6 +25,8 @@ pub type Mission {
   // The summary of the armed order, until its arming ends.
   armed_summary: Text? = none,
   next_sequence: u16 = 1,
+  // When the last frame went out, or else when the session began.
+  quiet_since: Duration = 0s,
 }
   // The log only grows.
   claim every method {
@@ -61,10 +65,14 @@ pub type Mission {
     @now - arming.time >= 10s
   }
 
-pub fn Mission.new(take dictionary: Dictionary, take steps: List<Step> = []) -> Mission {
+pub fn Mission.new(
+  take dictionary: Dictionary,
+  take steps: List<Step> = [],
+  take keep_alive: KeepAlive? = none,
+) -> Mission {
   proved require are_from(steps, dictionary)
 
-  Mission { dictionary, procedure: Procedure.new(steps) }
+  Mission { dictionary, procedure: Procedure.new(steps), keep_alive }
 }
 
 // Returns the mode that the craft is in by this time, if it hears nothing more. It's for claims.
@@ -152,7 +160,7 @@ pub fn Mission.countdown(self) -> (Text, Duration)? {
   (try @armed_summary, try (try @gate.armed).time_left(@now))
 }
 
-// Returns how the latest order ended. The procedure's lines may come after that in the log.
+// Right after an order, returns how it ended. The procedure's lines may come after that in the log.
 pub fn Mission.verdict(self) -> Event? {
   @log.last_where(record => record.event is :armed(_) | :refused(_, _) | :replied(_))?.event
 }
@@ -327,6 +335,27 @@ pub fn Mission.send(edit self, order: Order, now: Duration) {
   prove @log[sent_at].event is :sent(_, _, _) and are_about_procedure(@log[sent_at + 2..])
 }
 
+// Sends a keep-alive if the link has been quiet for long enough. Like any other command, it would
+// cancel an arming, so it waits until nothing is armed.
+pub fn Mission.keep_link_alive(edit self, now: Duration) {
+  @advance(now)
+  keep_alive = @keep_alive else return
+  if now - @quiet_since < keep_alive.seconds * 1s or @countdown() is not none { return }
+
+  @send_keep_alive(Order.blank(keep_alive.ping))
+}
+
+fn Mission.send_keep_alive(edit self, ping: Order) {
+  // The operator's gate may hold a closed window, which is still the reason for a late refusal.
+  var own_gate = Gate.new()
+  cleared = own_gate.clear(@dictionary, ping.command(), @craft.mode, @now) catch _ {
+    panic("a keep-alive is legal in every mode")
+  }
+
+  reply = @uplink(ping, take cleared)
+  @record(:kept_alive(reply.sequence))
+}
+
 fn Mission.uplink(edit self, order: Order, take cleared: Cleared<Command>) -> Reply {
   claim sent_count(@log) == sent_count(old @log) + 1
   claim @replies.last() == result
@@ -338,6 +367,7 @@ fn Mission.uplink(edit self, order: Order, take cleared: Cleared<Command>) -> Re
   reply = Reply { sequence, name: order.entry.name, outcome: @craft.receive(@dictionary, bytes) }
   @replies.push(reply)
   @next_sequence = sequence +% 1
+  @quiet_since = @now
   @record(:replied(reply))
   reply
 }

@@ -18,6 +18,7 @@ pub fn of_event(event: Event) -> Style {
   match event {
     :sent(_, _, _) => Style {}
     :replied(reply) => of_outcome(reply.outcome)
+    :kept_alive(_) => muted
     :step_ended(_, ending, _) => if ending == :done { good } else { caution }
     :procedure_ended(_) => accent
     :armed(_) | :disarmed(_, _) | :off_procedure(_, _) => caution
