@@ -19,9 +19,9 @@ import ./mission/step { Step }
 import ./screen/view { App }
 import ./uplink/gate { Gate }
 
-// The claims on these two methods cover every frame and every arming, since there's no way round
+// The claims on these three methods cover every frame and every arming, since there's no way round
 // them.
-claim never uses Craft.receive except [Mission.send]
+claim never uses Craft.receive except [Mission.send, Mission.keep_link_alive]
 claim never uses Gate.arm except [Mission.arm]
 
 // Likewise, the mission's condition for calling a step done covers every step.
@@ -30,6 +30,7 @@ claim never uses Procedure.end_step except [Mission.end_step]
 // And the view's claims about keys and times cover every order.
 claim never uses Mission.send except [view.show]
 claim never uses Mission.arm except [view.show]
+claim never uses Mission.keep_link_alive except [view.show]
 
 // Sends commands to a simulated spacecraft.
 data Options {

@@ -3,6 +3,7 @@ pub module
 
 import extra/term_ui as ui
 import /src/dictionary/dictionary { Dictionary }
+import /src/mission/keep_alive { KeepAlive }
 import /src/mission/mission { Mission }
 import /src/mission/step { Step, are_from }
 import ./command_form { Form }
@@ -13,6 +14,9 @@ import ./telemetry
 
 // The countdown shows tenths of a second.
 const tick = 100ms
+
+// A keep-alive is due within a tenth of a second, so this leaves room for a timer that runs late.
+const keep_alive_poll = 50ms
 
 // The picker is showing whenever there's no form.
 pub type App {
@@ -30,10 +34,14 @@ pub type App {
     @mission.dictionary.entries.has(form.order.entry) and not form.order.entry.is_retired
   }
 
-pub fn App.new(take dictionary: Dictionary, take steps: List<Step> = []) -> App {
+pub fn App.new(
+  take dictionary: Dictionary,
+  take steps: List<Step> = [],
+  take keep_alive: KeepAlive? = none,
+) -> App {
   proved require are_from(steps, dictionary)
 
-  App { search: Search.new(dictionary), mission: Mission.new(dictionary, steps) }
+  App { search: Search.new(dictionary), mission: Mission.new(dictionary, steps, keep_alive) }
 }
 
 pub fn App.end(edit self, now: Duration) { @mission.end(now) }
@@ -47,6 +55,7 @@ pub fn show(edit app: App, now: Duration) {
   claim before Mission.send(_, _, time) { time == now }
   claim before Mission.disarm(_, time) { time == now }
   claim before Mission.advance(_, time) { time == now }
+  claim before Mission.keep_link_alive(_, time) { time == now }
 
   // Only Ctrl-X executes a hazardous command.
   claim before Mission.send(_, order, _) {
@@ -64,6 +73,9 @@ pub fn show(edit app: App, now: Duration) {
   claim (old app.mission.log).is_prefix_of(app.mission.log)
 
   if ui.every("tick", tick) { app.mission.advance(now) }
+  if app.mission.keep_alive is not none and ui.every("keep-alive", keep_alive_poll) {
+    app.mission.keep_link_alive(now)
+  }
 
   ui.row(height: :weighted(6), () => {
     command_panel(edit app, now)

@@ -502,3 +502,60 @@ test "the two keys and the clock never arm or send anything" (moves: List<(Bool,
   expect operator.sent().is_empty()
   expect operator.app.mission.log.count(record => record.event is :armed(_)) == 1
 }
+
+fn keeping_alive() -> Operator {
+  app = App.new(file.builtin(), keep_alive: KeepAlive(file.builtin(), 1))
+  Operator { app, session: ui.Session.new((80, 24)) }
+}
+
+test "a keep-alive shows in the log and among the results" {
+  var operator = keeping_alive()
+  _ = operator.press("")
+  expect not operator.wait(950ms).contains("KEEP-ALIVE")
+
+  screen = operator.wait(50ms)
+  expect screen.contains("T+0:00:01 KEEP-ALIVE #1")
+  expect screen.contains("│#1 OBC_PING") and screen.contains("│ ✓ acknowledged")
+}
+
+const left = "\x1b[D"
+
+test "keep-alives leave the search, the form, the cursor and the arming as they were" {
+  (first_keys, last_keys) = each(
+    ("mode{down}{down}{left}", "\r\r"),
+    ("obc_pg{left}", "in\r\r"),
+    ("obc_set_clock\r13\r2{up}{left}", "2\r\r"),
+    ("obc_set_watchdog\r9\r", "0\r"),
+    ("obc_ping\r\r", "\r"),
+    ("obc_reboot\r\r{escape}obc_reb", "\r{ctrl_x}"),
+  )
+
+  var operator = keeping_alive(), without = Operator.new()
+  _ = (operator.press(first_keys), without.press(first_keys))
+  for _ in 0..3 {
+    _ = (operator.wait(1s), without.wait(1s))
+
+    // These rows have all that's above the log.
+    (shown, expected) = (operator.render(), without.render())
+    expect shown.runs()[..13] == expected.runs()[..13] and shown.cursor == expected.cursor
+  }
+
+  pings = if without.app.mission.countdown() is none { 3 } else { 0 }
+  _ = (operator.press(last_keys), without.press(last_keys))
+  expect operator.sent().size == without.sent().size + pings
+  expect operator.app.form?.order == without.app.form?.order
+  expect operator.app.mission.replies.last()?.outcome is some(:done(_))
+}
+
+// Returns the rows of the log's panel, without the results that are beside it.
+fn log_rows(screen: Str) -> List<Text> {
+  screen.lines()[13..].map(row => copy row.cut_text("││").0)
+}
+
+test "a keep-alive doesn't move a log that's been scrolled back" {
+  var operator = keeping_alive()
+  _ = operator.press("obc_ping\r" + "\r".repeat(20))
+  before = log_rows(operator.press("\x1b[5~".repeat(3)))
+  expect before.any(row => row.contains("SENT")) and log_rows(operator.wait(1s)) == before
+  expect operator.has_logged("KEEP-ALIVE #21")
+}
