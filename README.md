@@ -9,7 +9,7 @@ allow, and a hazardous command that wasn't armed in the last 10 seconds.
 
 It's laid out for 80 by 24 or larger. `--dictionary FILE` loads your own commands in place of the 216
 that are built in. The log is added to uplink.log, or to the file that `--log FILE` names.
-`--procedure FILE` follows a written procedure.
+`--procedure FILE` follows a written procedure, and `--keep-alive SECONDS` pings a quiet link.
 
 | Key | What it does |
 |-|-|
@@ -66,6 +66,26 @@ marked. The log is the debrief, and gets lines like these:
     OFF-PROCEDURE #2 OBC_REPORT_HEALTH
     STEP 2 SKIPPED check battery 81
     PROCEDURE ENDED: 1 done, 1 skipped, 0 left, 1 off-procedure
+
+## Keeping the link alive
+    tmp/main --keep-alive 2
+
+SECONDS is a whole number from 1 to 3600. Whenever that long has passed since the last frame, or since
+the session began, the console sends OBC_PING by itself, within a tenth of a second. Any frame starts the
+count again, and a refusal doesn't. After a sleep or a suspend, one ping goes out, however many were
+missed. It's an ordinary frame, with one more line in the log:
+
+    T+0:00:02 SENT #1 OBC_PING [eb900001000100200a6df4]
+    T+0:00:02 DONE #1 OBC_PING: acknowledged
+    T+0:00:02 KEEP-ALIVE #1
+
+It leaves the search and the form as they are, never counts for a step, and is never off-procedure.
+**While a command is armed, the ping waits,** since any other command would cancel the arming. It goes
+out when the arming ends, unless that's by an execution, which starts the count again.
+
+With this option, the dictionary needs an OBC_PING that isn't retired or hazardous, has no parameters
+and is allowed in every mode. Otherwise the console says which of those is wrong, and exits with code 1.
+If you give OBC_PING a `does`, every keep-alive has that effect.
 
 ## The dictionary
 A command is a line of `OPCODE | NAME | MODES | FLAGS | SUMMARY`, with its parameters and its effect

@@ -1,4 +1,4 @@
-// console [--dictionary FILE] [--procedure FILE] [--log FILE]
+// console [--dictionary FILE] [--procedure FILE] [--log FILE] [--keep-alive SECONDS]
 //
 // Sends commands from a dictionary to a simulated spacecraft.
 import cli
@@ -12,6 +12,7 @@ import ./craft/craft { Craft }
 import ./dictionary/dictionary { Dictionary }
 import ./dictionary/file as dictionary_file
 import ./log_file { LogFile }
+import ./mission/keep_alive { Interval, KeepAlive }
 import ./mission/mission { Mission }
 import ./mission/procedure { Procedure }
 import ./mission/procedure_file
@@ -37,9 +38,10 @@ data Options {
   dictionary: cli.File?,  // load this command dictionary in place of the built-in one
   procedure: cli.File?,   // follow this written procedure
   log: cli.File?,         // add the log to this file in place of uplink.log
+  keep_alive: Interval?,  // send OBC_PING whenever the link has been quiet for this long
 }
 
-Options is cli.Cli
+Options is cli.Cli { keep_alive as "--keep-alive SECONDS" }
 
 // How long the program has to finish after a signal such as SIGTERM.
 const time_to_stop = 5s
@@ -64,6 +66,12 @@ fn load_procedure(options: Options, dictionary: Dictionary) -> List<Step> {
 
   if steps.is_empty() { fail Failure { message: "the procedure has no steps" } }
   steps
+}
+
+fn load_keep_alive(options: Options, dictionary: Dictionary) -> KeepAlive? {
+  KeepAlive(dictionary, try options.keep_alive) catch problem {
+    fail Failure { message: "can't keep the link alive: {problem.message}" }
+  }
 }
 
 fn open_log(options: Options) -> LogFile {
@@ -144,7 +152,8 @@ fn run(options: Options) -> ui.Ending {
 
   dictionary = load_dictionary(options)
   steps = load_procedure(options, dictionary)
-  var app = App.new(dictionary, steps), log = open_log(options)
+  keep_alive = load_keep_alive(options, dictionary)
+  var app = App.new(dictionary, steps, keep_alive), log = open_log(options)
   start_nanos = Process.read_clock(:since_boot)
   ending = run_on_screen(edit app, edit log, start_nanos) catch e {
     finish_log(edit app, edit log, time_since(start_nanos))

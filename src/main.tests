@@ -550,3 +550,170 @@ test "README.md's walk through the sample procedure downlinks an image" {
   expect debrief().has("DONE #10 COMM_DOWNLINK_IMAGES: 1 image sent")
   expect debrief().last() == "PROCEDURE ENDED: 14 done, 0 skipped, 0 left, 0 off-procedure"
 }
+
+// The next session will have this --keep-alive, beside any options that are already set.
+fn use_keep_alive(seconds: Str) {
+  run_as_written()
+  Env.arguments += ["--keep-alive", seconds]
+}
+
+fn keep_alive_lines() -> List<Text> {
+  logged("uplink.log").filter(line => line.contains("KEEP-ALIVE"))
+}
+
+test "a quiet link is pinged, but only with --keep-alive" {
+  run_as_written()
+  has_option = each(true, false)
+  if has_option { use_keep_alive("2") }
+  Stdin.after(5s, quit)
+  expect main() == 0
+
+  pings: List<Str> = [
+    "T+0:00:02 SENT #1 OBC_PING [eb900001000100200a6df4]",
+    "T+0:00:02 DONE #1 OBC_PING: acknowledged",
+    "T+0:00:02 KEEP-ALIVE #1",
+    "T+0:00:04 SENT #2 OBC_PING [eb90000200010032bfc21a]",
+    "T+0:00:04 DONE #2 OBC_PING: acknowledged",
+    "T+0:00:04 KEEP-ALIVE #2",
+  ]
+
+  expect io.read_text("uplink.log").lines()[1..] == if has_option { pings } else { [] }
+}
+
+test "a frame starts the count again, a refusal doesn't, and the form keeps its answer" {
+  use_keep_alive("3")
+  Stdin.after(2050ms, "mode_nominal\r\r")
+  Stdin.after(4050ms, "\x1bobc_set_watchdog\r9\r")
+  Stdin.after(6s, quit)
+  (exit_code, shown) = tasks.all(main, () => {
+    _ = tasks.sleep(5500ms)
+    screen()
+  })
+
+  expect exit_code == 0 and keep_alive_lines() == ["T+0:00:05 KEEP-ALIVE #2"]
+  expect shown.contains("KEEP-ALIVE #2")
+  expect shown.contains("│REFUSED: timeout must be 10 to 3600 s")
+}
+
+test "a value is typed on both sides of a keep-alive" {
+  use_keep_alive("2")
+  Stdin.after(1s, "obc_set_watchdog\r6")
+  Stdin.after(3s, "0\r{quit}")
+  expect main() == 0
+  expect debrief()[2..4]
+    == ["KEEP-ALIVE #1", "SENT #2 OBC_SET_WATCHDOG timeout=60 [eb9000020006010000003c284bacb1]"]
+}
+
+test "a keep-alive doesn't do a step of OBC_PING" {
+  use_procedure("OBC_PING")
+  use_keep_alive("2")
+  Stdin.after(3s, "{ctrl_n}\r{quit}")
+  expect main() == 0
+  expect debrief() == [
+    "SENT #1 OBC_PING [eb900001000100200a6df4]",
+    "DONE #1 OBC_PING: acknowledged",
+    "KEEP-ALIVE #1",
+    "SENT #2 OBC_PING [eb90000200010032bfc21a]",
+    "DONE #2 OBC_PING: acknowledged",
+    "STEP 1 DONE OBC_PING",
+    "PROCEDURE ENDED: 1 done, 0 skipped, 0 left, 0 off-procedure",
+  ]
+}
+
+test "a keep-alive during a wait isn't off-procedure" {
+  use_procedure("wait 3")
+  use_keep_alive("2")
+  Stdin.after(5s, quit)
+  expect main() == 0
+  expect logged("uplink.log")[1..].filter(line => not line.contains("OBC_PING")) == [
+    "T+0:00:02 KEEP-ALIVE #1",
+    "T+0:00:03 STEP 1 DONE wait 3",
+    "T+0:00:03 PROCEDURE ENDED: 1 done, 0 skipped, 0 left, 0 off-procedure",
+    "T+0:00:04 KEEP-ALIVE #2",
+  ]
+}
+
+test "one keep-alive goes out after a sleep, and setting the clock changes nothing"
+    with Clock = FakeClock.new(), Process = FakeProcess.new() {
+  use_keep_alive("2")
+  Clock.jump_after(500ms, each(0s, -1h, 1h))
+  Stdin.after(4s, quit)
+  (exit_code, _) = tasks.all(main, () => {
+    _ = tasks.sleep(1050ms)
+    Process.time_asleep += 8s
+  })
+
+  expect exit_code == 0
+  expect keep_alive_lines() == ["T+0:00:09 KEEP-ALIVE #1", "T+0:00:11 KEEP-ALIVE #2"]
+}
+
+test "a keep-alive is neither early nor a tenth of a second late, wherever the ticks fall" {
+  use_keep_alive("1")
+  sent_at = 500ms + each(0..10) * 11ms
+  Stdin.after(sent_at, "obc_ping\r\r")
+  Stdin.after(2s, quit)
+  (exit_code, _) = tasks.all(main, () => {
+    _ = tasks.sleep(sent_at + 999ms)
+    expect keep_alive_lines().is_empty()
+
+    _ = tasks.sleep(101ms)
+    expect keep_alive_lines() == ["T+0:00:01 KEEP-ALIVE #2"]
+  })
+
+  expect exit_code == 0
+}
+
+test "a keep-alive waits for an arming to end, however it does" {
+  use_keep_alive("2")
+  (key, ending, ping) = each(
+    (ctrl_x, "T+0:00:05 SENT #1 OBC_REBOOT", "T+0:00:07 KEEP-ALIVE #2"),
+    ("\x04", "T+0:00:05 DISARMED OBC_REBOOT: the operator disarmed it", "T+0:00:05 KEEP-ALIVE #1"),
+    ("", "T+0:00:11 DISARMED OBC_REBOOT: the window closed", "T+0:00:11 KEEP-ALIVE #1"),
+  )
+
+  Stdin.after(1500ms, "obc_reboot\r\r")
+  if not key.is_empty() { Stdin.after(5500ms, key) }
+  Stdin.after(12s, quit)
+  expect main() == 0 and logged("uplink.log")[1..3] == ["T+0:00:01 ARMED OBC_REBOOT", ending]
+  expect keep_alive_lines()[0] == ping
+}
+
+test "SECONDS may be 1 or 3600" {
+  (seconds, count) = each(("1", 1), ("3600", 0))
+  use_keep_alive(seconds)
+  Stdin.after(1500ms, quit)
+  expect main() == 0 and keep_alive_lines().size == count
+}
+
+test "any other SECONDS stops the console, with the reason" {
+  (seconds, reason) = each(
+    ("0", "must be 1 to 3600"),
+    ("3601", "must be 1 to 3600"),
+    ("1.5", "has to be an integer"),
+    ("soon", "has to be an integer"),
+  )
+
+  use_keep_alive(seconds)
+  expect main() == 2 and Log.lines == ["console: --keep-alive {reason} (see --help)"]
+  expect not io.exists("uplink.log")
+}
+
+test "a dictionary with no fit OBC_PING stops the console, but only with --keep-alive" {
+  (dictionary, reason) = each(
+    ("0x0001 | PING | any | | Ask for a reply", "isn't in the dictionary"),
+    ("0x0001 | OBC_PING | safe nominal | | Ask for a reply", "isn't allowed in every mode"),
+    ("0x0001 | OBC_PING | any | hazardous | Ask for a reply", "is hazardous"),
+    ("0x0001 | OBC_PING | any | retired | Ask for a reply", "is retired"),
+    ("0x0001 | OBC_PING | any | | Ask for a reply\n  count int 1..3", "has parameters"),
+  )
+
+  if each(true, false) {
+    expect rehearse(dictionary, "").is_empty()
+  } else {
+    io.save("team.txt", dictionary)
+    Env.arguments = ["--dictionary", "team.txt"]
+    use_keep_alive("5")
+    expect main() == 1 and Log.lines == ["console: can't keep the link alive: OBC_PING {reason}"]
+    expect not io.exists("uplink.log")
+  }
+}
