@@ -133,8 +133,8 @@ a choice as its position, from 0.
   that's refused, so one arming can't fire twice.
 - Whatever dictionary is loaded, the craft burns propellant or deploys a part only at an order that
   was armed in that way.
-- Only Enter in the form arms a command. What's armed or sent is the form's command, with the text
-  that's in its fields.
+- Only Enter in the form arms a command. Apart from a keep-alive, what's armed or sent is the form's
+  command, with the text that's in its fields.
 - An order that meets those conditions is sent, once. One that's legal and hazardous is armed when
   that's asked for, and arming sends no frame.
 - The time of a key is read as the key is handled, and not at the last tick. It comes from a clock
@@ -163,6 +163,15 @@ a choice as its position, from 0.
 - After a tick, no wait whose time is up is still current.
 - Ctrl-N and waits leave an arming as it is, and skipping a step leaves nothing armed.
 
+**Keep-alives**
+- One never goes out sooner than SECONDS after any earlier frame, or after the session began. Only a
+  frame starts the count again.
+- None goes out while an arming's window is open, and none changes an arming. At any other time, each
+  look at the clock sends one if it's due, and no more than one.
+- Sending one never ends a step, and is never counted as off-procedure.
+- Its command has no parameters and isn't hazardous. It's checked, numbered and logged like any other
+  frame, and a KEEP-ALIVE record with its number comes after it.
+
 **The log**
 - Each attempt to send adds either a refusal, or one SENT record with the exact bytes that the craft
   received. That record has the number that's in those bytes, and the dictionary's names for their
@@ -187,6 +196,9 @@ These are only tested:
 - Reading a procedure's file, including its values and the reasons for its mistakes.
 - That a command or a check that did happen is logged as done, which frames are marked as off-procedure,
   the NOT MET lines, and that the counts are right and are logged once.
+- That `--keep-alive` is read and finds OBC_PING, and the reasons for not starting with it. That the clock
+  is looked at often enough for a ping to be on time, and that a ping leaves the search, the form and the
+  log's scrolling alone.
 - Which names match a search and in what order, and that Enter opens the highlighted one.
 - That each key does what the table above says, that a choice's name is accepted, and drawing the
   screen, including the banner and the procedure's rows.

@@ -16,7 +16,18 @@ pub table Problem | message: LogLine {
   limited_modes   | "OBC_PING isn't allowed in every mode"
 }
 
+// The ping is one of this dictionary's commands, and can never be refused.
+pub spec fn KeepAlive.suits(self, dictionary: Dictionary) -> Bool {
+  dictionary.entries.has(@ping)
+    and not @ping.is_retired
+    and not @ping.is_hazardous
+    and @ping.parameters.is_empty()
+    and every mode: Mode { @ping.modes.has(mode) }
+}
+
 pub fn KeepAlive.new(dictionary: Dictionary, seconds: Interval) -> KeepAlive {
+  claim if succeeds { result.suits(dictionary) and result.seconds == seconds }
+
   ping = dictionary.find_by_name("OBC_PING") else fail Problem.missing
   if ping.is_retired { fail Problem.retired }
   if ping.is_hazardous { fail Problem.hazardous }

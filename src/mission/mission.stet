@@ -48,13 +48,27 @@ pub type Mission {
   }
   claim if @procedure.number() == 1 { @procedure.since == 0s }
   // Only sending adds a reply or a SENT line.
-  claim every method except [send, uplink] { @replies == old @replies }
-  claim every method except [send, uplink, record] { sent_count(@log) == sent_count(old @log) }
-  // Nothing else burns propellant or deploys a part.
+  claim every method except [send, keep_link_alive, send_keep_alive, uplink] {
+    @replies == old @replies
+  }
+  claim every method except [send, keep_link_alive, send_keep_alive, uplink, record] {
+    sent_count(@log) == sent_count(old @log)
+  }
+  // Only the operator's orders burn propellant or deploy a part.
   claim every method except [send, uplink] { is_unspent(@craft, old @craft) }
   // Frames are numbered from 1, and after 65535 they go on from 0.
   claim every at, reply in @replies { reply.sequence == (at + 1) % 65536 }
   claim @next_sequence == (@replies.size + 1) % 65536
+  claim if @keep_alive is some(chosen) { chosen.suits(@dictionary) }
+  claim every method { identical(@keep_alive, old @keep_alive) }
+  // The count to a keep-alive starts at the log's latest frame, and nothing else starts it again.
+  claim 0s <= @quiet_since <= @now
+  claim every record in @log {
+    if record.event is :sent(_, _, _) { record.time <= @quiet_since }
+  }
+  claim every method {
+    @quiet_since == if @replies.size > old @replies.size { @now } else { old @quiet_since }
+  }
   // The summary is that of what the gate holds. Without one, the gate holds nothing that could
   // fire.
   claim if @armed_summary is some(words) {
@@ -71,6 +85,7 @@ pub fn Mission.new(
   take keep_alive: KeepAlive? = none,
 ) -> Mission {
   proved require are_from(steps, dictionary)
+  proved require if keep_alive is some(chosen) { chosen.suits(dictionary) }
 
   Mission { dictionary, procedure: Procedure.new(steps), keep_alive }
 }
@@ -338,6 +353,50 @@ pub fn Mission.send(edit self, order: Order, now: Duration) {
 // Sends a keep-alive if the link has been quiet for long enough. Like any other command, it would
 // cancel an arming, so it waits until nothing is armed.
 pub fn Mission.keep_link_alive(edit self, now: Duration) {
+  // It's never sooner than its interval after the session's start, or after any frame in the log.
+  claim if Craft.receive called {
+    @keep_alive is some(chosen) and now >= chosen.seconds * 1s and every record in old @log {
+      if record.event is :sent(_, _, _) { now - record.time >= chosen.seconds * 1s }
+    }
+  }
+
+  // It goes out just when it's due and no window is open.
+  claim (Craft.receive called)
+    == (@keep_alive is some(chosen)
+      and now - old @quiet_since >= chosen.seconds * 1s
+      and not (old @gate.armed is some(arming)
+        and gate.is_armed(old @gate.armed, arming.command, now)))
+
+  // It takes nothing from the operator. Only a wait whose time is up can end here.
+  claim @gate.armed == old @gate.armed
+  claim is_wait_over(old @procedure, now) or identical(@procedure, old @procedure)
+
+  // It's an ordinary frame: legal, numbered and logged, like those of `send`.
+  claim before Craft.receive(receiver, _, bytes) {
+    old @keep_alive is some(chosen)
+      and old @dictionary.entries.has(chosen.ping)
+      and not chosen.ping.is_hazardous
+      and receiver.second >= now.seconds()
+      and frame.decode(bytes) returns received
+      and gate.is_legal(chosen.ping, received.command, receiver.mode)
+      and received.sequence == (old @replies.size + 1) % 65536
+  }
+
+  claim before Mission.advance(_, time) { time == now }
+  claim Craft.receive.calls.size <= 1
+  claim @replies.size == old @replies.size + Craft.receive.calls.size
+  claim sent_count(@log) == sent_count(old @log) + Craft.receive.calls.size
+  claim after Craft.receive(_, _, bytes) returned _ {
+    @log.size >= old @log.size + 3
+      and @log[@log.size - 3].time == now
+      and @log[@log.size - 3].event is :sent(sequence, words, logged)
+      and logged == bytes
+      and frame.decode(bytes) returns received
+      and sequence == received.sequence
+      and is_worded(words, received.command, @dictionary)
+      and @log[@log.size - 1].event == :kept_alive(sequence)
+  }
+
   @advance(now)
   keep_alive = @keep_alive else return
   if now - @quiet_since < keep_alive.seconds * 1s or @countdown() is not none { return }
@@ -346,6 +405,11 @@ pub fn Mission.keep_link_alive(edit self, now: Duration) {
 }
 
 fn Mission.send_keep_alive(edit self, ping: Order) {
+  proved require @keep_alive is some(chosen) and ping.entry == chosen.ping
+
+  // It never counts for a step, and is never off-procedure.
+  claim identical(@procedure, old @procedure) and @log.size == old @log.size + 3
+
   // The operator's gate may hold a closed window, which is still the reason for a late refusal.
   var own_gate = Gate.new()
   cleared = own_gate.clear(@dictionary, ping.command(), @craft.mode, @now) catch _ {
@@ -362,12 +426,12 @@ fn Mission.uplink(edit self, order: Order, take cleared: Cleared<Command>) -> Re
 
   sequence = @next_sequence
   bytes = gate.to_frame(take cleared, sequence)
+  @quiet_since = @now
   @record(:sent(sequence, order.summary(), bytes))
 
   reply = Reply { sequence, name: order.entry.name, outcome: @craft.receive(@dictionary, bytes) }
   @replies.push(reply)
   @next_sequence = sequence +% 1
-  @quiet_since = @now
   @record(:replied(reply))
   reply
 }
@@ -436,6 +500,7 @@ fn Mission.record_disarming(edit self, take armed: Text?, cause: Cause) {
 
 fn Mission.record(edit self, take event: Event) {
   proved require event is not :step_ended(_, _, _)
+  proved require if event is :sent(_, _, _) { @quiet_since == @now }
 
   @log.push(Record { time: @now, event })
 }

@@ -40,6 +40,7 @@ pub fn App.new(
   take keep_alive: KeepAlive? = none,
 ) -> App {
   proved require are_from(steps, dictionary)
+  proved require if keep_alive is some(chosen) { chosen.suits(dictionary) }
 
   App { search: Search.new(dictionary), mission: Mission.new(dictionary, steps, keep_alive) }
 }
