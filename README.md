@@ -158,16 +158,16 @@ a choice as its position, from 0.
   before it are a frame with that command and those values, and the craft's DONE for that frame. For a
   check, the craft passes it at that moment. For a wait, its whole time has passed since the step before
   it ended, or since the session began.
-- A procedure never arms or sends anything by itself: that takes Enter or Ctrl-X in the form. Ctrl-N
-  opens only commands from the loaded dictionary, and never a retired one.
+- A procedure never arms or sends anything by itself: an order takes Enter or Ctrl-X in the form.
+  Ctrl-N opens only commands from the loaded dictionary, and never a retired one.
 - After a tick, no wait whose time is up is still current.
 - Ctrl-N and waits leave an arming as it is, and skipping a step leaves nothing armed.
 
 **Keep-alives**
 - One never goes out sooner than SECONDS after any earlier frame, or after the session began. Only a
   frame starts the count again.
-- None goes out while an arming's window is open, and none changes an arming. At any other time, each
-  look at the clock sends one if it's due, and no more than one.
+- None goes out while an arming's window is open, and none changes an arming. At any other time, the
+  check for a keep-alive sends exactly one if it's due.
 - Sending one never ends a step, and is never counted as off-procedure.
 - Its command has no parameters and isn't hazardous. It's checked, numbered and logged like any other
   frame, and a KEEP-ALIVE record with its number comes after it.
@@ -196,9 +196,9 @@ These are only tested:
 - Reading a procedure's file, including its values and the reasons for its mistakes.
 - That a command or a check that did happen is logged as done, which frames are marked as off-procedure,
   the NOT MET lines, and that the counts are right and are logged once.
-- That `--keep-alive` is read and finds OBC_PING, and the reasons for not starting with it. That the clock
-  is looked at often enough for a ping to be on time, and that a ping leaves the search, the form and the
-  log's scrolling alone.
+- That `--keep-alive` is read and finds OBC_PING, and the reasons for not starting with it. That the check
+  for a keep-alive runs often enough for it to be on time, and that one leaves the search, the form and
+  the log's scrolling alone.
 - Which names match a search and in what order, and that Enter opens the highlighted one.
 - That each key does what the table above says, that a choice's name is accepted, and drawing the
   screen, including the banner and the procedure's rows.
