@@ -125,22 +125,25 @@ a choice as its position, from 0.
 | 2 bytes | 2 | 2 | 1 | 4 each | 4 |
 
 ## What's proved
+Here, an *order* is one attempt to send or arm the command that's in the form. A *tick* is the console's
+update of the time, ten times a second. A *record* is an entry in the log, before it's written as a line.
+
 **Sending and arming**
 - A frame reaches the craft only if its command is in the dictionary and isn't retired, every value is
   in its range, and the craft is then in a mode that the command allows.
 - A hazardous command reaches it only by Ctrl-X, and only if the same command, with the same values,
-  was armed less than 10 seconds before. Sending or arming anything cancels the earlier arming, even if
-  that's refused, so one arming can't fire twice.
+  was armed less than 10 seconds before. Every order cancels the earlier arming, even if the order is
+  refused, so one arming can't fire twice.
 - Whatever dictionary is loaded, the craft burns propellant or deploys a part only at an order that
   was armed in that way.
 - Only Enter in the form arms a command. Apart from a keep-alive, what's armed or sent is the form's
   command, with the text that's in its fields.
-- An order that meets those conditions is sent, once. One that's legal and hazardous is armed when
-  that's asked for, and arming sends no frame.
+- An order to send that meets those conditions makes exactly one frame. An order to arm a legal,
+  hazardous command arms it, and sends no frame.
 - The time of a key is read as the key is handled, and not at the last tick. It comes from a clock
   that can't be set, and that runs on while the computer sleeps.
-- The countdown that the banner is drawn from is there exactly while a command is armed and its window
-  is open. It has that command's name and values, and the time that was left at the last tick or order.
+- As of the last tick or order, there's a countdown for the banner exactly when a command is armed and
+  its window is open. It has that command's name and values, and the time that was left.
 
 **Values and frames**
 - A value that goes out is exactly the number that was typed, or the choice that was named. It's never
@@ -154,10 +157,11 @@ a choice as its position, from 0.
 
 **Procedures**
 - The log ends steps one at a time and in order, from step 1, and never one twice.
-- A step is logged as done only if it happened while it was current. For a command, the two records
-  before it are a frame with that command and those values, and the craft's DONE for that frame. For a
-  check, the craft passes it at that moment. For a wait, its whole time has passed since the step before
-  it ended, or since the session began.
+- A step is logged as done only if it happened while it was current.
+  - A command has just gone out with the step's values, and the craft has answered DONE.
+  - The craft passes a check at that moment.
+  - A wait has had its whole time, counted from the session's start or from when the log says that the
+    step before it ended. If that step was skipped, it's only tested that the log has the right time.
 - A procedure never arms or sends anything by itself: an order takes Enter or Ctrl-X in the form.
   Ctrl-N opens only commands from the loaded dictionary, and never a retired one.
 - After a tick, no wait whose time is up is still current.
@@ -166,18 +170,20 @@ a choice as its position, from 0.
 **Keep-alives**
 - One never goes out sooner than SECONDS after any earlier frame, or after the session began. Only a
   frame starts the count again.
-- None goes out while an arming's window is open, and none changes an arming. At any other time, the
-  check for a keep-alive sends exactly one if it's due.
+- None goes out while an arming's window is open, and none changes an arming. At any other time, if
+  the console looks and finds one due, it sends exactly one.
 - Sending one never ends a step, and is never counted as off-procedure.
 - Its command has no parameters and isn't hazardous. It's checked, numbered and logged like any other
   frame, and a KEEP-ALIVE record with its number comes after it.
 
 **The log**
-- Each attempt to send adds either a refusal, or one SENT record with the exact bytes that the craft
-  received. That record has the number that's in those bytes, and the dictionary's names for their
-  command and parameters, with their values. Nothing else adds a SENT record, and no key or tick takes
-  anything out of the log in memory.
-- A check that refuses a command names a condition that the command really breaks.
+- Each order to send adds either a refusal or one SENT record. Only those orders and keep-alives add a
+  SENT record.
+- A SENT record has the exact bytes that the craft received. Its number, command and values agree with
+  those bytes.
+- No key or tick takes anything out of the log in memory.
+- A command is refused only for a condition that it really breaks. That the log and the form give that
+  reason is only tested.
 - Records count as saved only once a write to the file has succeeded. The screen never waits for the
   file's lock.
 
@@ -196,12 +202,14 @@ These are only tested:
 - Reading a procedure's file, including its values and the reasons for its mistakes.
 - That a command or a check that did happen is logged as done, which frames are marked as off-procedure,
   the NOT MET lines, and that the counts are right and are logged once.
-- That `--keep-alive` is read and finds OBC_PING, and the reasons for not starting with it. That the check
-  for a keep-alive runs often enough for it to be on time, and that one leaves the search, the form and
-  the log's scrolling alone.
+- That `--keep-alive` is read and finds OBC_PING, and the reasons for not starting with it. That a
+  keep-alive leaves the search, the form and the log's scrolling alone.
+- That the console ticks, and looks for a keep-alive, often enough for waits, the banner and pings to be
+  on time.
 - Which names match a search and in what order, and that Enter opens the highlighted one.
-- That each key does what the table above says, that a choice's name is accepted, and drawing the
-  screen, including the banner and the procedure's rows.
+- That each key does what the table above says, and that one press makes only one order.
+- That a choice's name is accepted.
+- Drawing the screen, including the banner and the procedure's rows.
 - Writing a value as text, and turning a record into its line.
 - The words of a refusal, including which condition a number that can't be read is told.
 - That the session's times all count from the same start.
