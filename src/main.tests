@@ -717,3 +717,56 @@ test "a dictionary with no fit OBC_PING stops the console, but only with --keep-
     expect not io.exists("uplink.log")
   }
 }
+
+// Types the keys in one burst, and then quits. Returns the screen just before quitting.
+fn type_in_burst(keys: Str) -> Text {
+  run_as_written()
+  Stdin.after(500ms, keys)
+  Stdin.after(900ms, quit)
+  (exit_code, shown) = tasks.all(main, () => {
+    _ = tasks.sleep(800ms)
+    screen()
+  })
+
+  expect exit_code == 0
+  shown
+}
+
+const stray_text = "it has no parameters, but text was typed"
+
+test "text that's typed in a form with no parameters is refused, and the form says so" {
+  rows = type_in_burst("obc_report_health\rping\r").lines().map(row => copy row.cut_text("││").0)
+  expect rows[9..11].map(row => row.trim_prefix("│").trim()).join(" ") == "REFUSED: {stray_text}"
+}
+
+test "the command goes out once it's opened afresh, and an arrow doesn't count as text" {
+  _ = type_in_burst("obc_report_health\rping\r\x1bobc_report_health\r\x1b[B\r")
+  expect debrief() == [
+    "REFUSED OBC_REPORT_HEALTH: {stray_text}",
+    "SENT #1 OBC_REPORT_HEALTH [eb9000010002000b273e37]",
+    "DONE #1 OBC_REPORT_HEALTH: battery 80%, 120.0 g, 0 images",
+  ]
+}
+
+// Esc, O, B is also how a terminal sends Down.
+test "a search whose Esc is lost or forgotten doesn't send the open form's command" {
+  _ = type_in_burst("obc_report_health\r{each("\x1b", "")}OBC_PING\r\r")
+  expect debrief() == List.filled(2, "REFUSED OBC_REPORT_HEALTH: {stray_text}")
+}
+
+test "nor does it arm or execute a hazardous one" {
+  _ = type_in_burst("deploy_antenna\r{each("\x1b", "")}OBC_REBOOT\r\r{ctrl_x}")
+  expect debrief() == List.filled(3, "REFUSED DEPLOY_ANTENNA: {stray_text}")
+}
+
+test "text that's typed after an arming stops its execution, and cancels it" {
+  _ = type_in_burst("deploy_antenna\r\rx{ctrl_x}\x1bdeploy_antenna\r\r{ctrl_x}")
+  expect debrief() == [
+    "ARMED DEPLOY_ANTENNA",
+    "DISARMED DEPLOY_ANTENNA: its execution was refused",
+    "REFUSED DEPLOY_ANTENNA: {stray_text}",
+    "ARMED DEPLOY_ANTENNA",
+    "SENT #1 DEPLOY_ANTENNA [eb900001020100238eb99a]",
+    "DONE #1 DEPLOY_ANTENNA: antenna deployed",
+  ]
+}
