@@ -1,4 +1,5 @@
 import extra/tui
+import /src/dictionary/dictionary { Entry }
 import /src/dictionary/file
 import /src/mission/procedure_file
 
@@ -558,4 +559,144 @@ test "a keep-alive doesn't move a log that's been scrolled back" {
   before = log_rows(operator.press("\x1b[5~".repeat(3)))
   expect before.any(row => row.contains("SENT")) and log_rows(operator.wait(1s)) == before
   expect operator.has_logged("KEEP-ALIVE #21")
+}
+
+// What a terminal may send, and whether the operator typed any text in it.
+table Input      | bytes: [u8]                | is_text: Bool {
+  letter         | "x"                        | true
+  capital        | "Q"                        | true
+  digit          | "7"                        | true
+  space          | " "                        | true
+  wide_letter    | "界"                       | true
+  latin_1_letter | [0xb5]                     | true
+  paste          | "\x1b[200~ping\x1b[201~"   | true
+  pasted_break   | "\x1b[200~\r\x1b[201~"     | true
+  escape_o       | "\x1bO"                    | true
+  escape_on      | "\x1bON"                   | true
+  escape_obc     | "\x1bOBC"                  | true
+  empty_paste    | "\x1b[200~\x1b[201~"       | false
+  arrows         | "\x1b[A\x1bOB\x1b[C\x1bOD" | false
+  word_left      | "\x1b[1;5D"                | false
+  home_and_end   | "\x1b[H\x1b[F"             | false
+  pages          | "\x1b[5~\x1b[6~"           | false
+  tab            | "\t"                       | false
+  back_tab       | "\x1b[Z"                   | false
+  erasers        | "\x7f\x1b[3~\x15"          | false
+  function_key   | "\x1bOP"                   | false
+  keypad_middle  | "\x1b[E"                   | false
+  window_focus   | "\x1b[O\x1b[I"             | false
+}
+
+// The bytes are read as the console reads them, and needn't be UTF-8.
+fn Operator.input(edit self, input: Input) {
+  var parser = tui.InputParser.new(100)
+  parser.push(input.bytes)
+  parser.flush()
+  while parser.next_without_alt() is some(event) { @session.send_event(event) }
+}
+
+// `pause` is the only gesture before which the screen is drawn, so the others come in bursts.
+type Gesture = input(Input) | enter | execute | disarm | reopen | open_step | pause
+type Gestures = List<Gesture> where it.size <= 20
+
+// Makes the gestures in the form of a command that has no parameters, and checks how each attempt
+// ends against the ticket's rule.
+fn check_attempts(gestures: [Gesture], is_hazardous: Bool, is_legal: Bool) {
+  heading = "0x1 | GO | {if is_legal { "any" } else { "science" }} |"
+  dictionary = file.parse("{heading} {if is_hazardous { "hazardous" } else { "" }} |")
+  var operator = following("GO\n".repeat(30), dictionary), expected = List<Text>()
+  var has_text = false, is_armed = false
+  for gesture in [Gesture.open_step] + gestures {
+    match gesture {
+      :input(input) => operator.input(input)
+      :enter => operator.session.send_keys("\r")
+      :execute => operator.session.send_keys(ctrl_x)
+      :disarm => operator.session.send_keys(ctrl_d)
+      :reopen => operator.session.send_keys("{escape}go\r", uses_alt: false)
+      :open_step => operator.session.send_keys(ctrl_n)
+      :pause => _ = operator.wait(100ms)
+    }
+
+    if gesture is :input(input) and input.is_text { has_text = true }
+    if gesture is :reopen | :open_step { has_text = false }
+    if gesture is :disarm { is_armed = false }
+    if gesture is :enter or (gesture is :execute and is_hazardous) {
+      answer = if has_text {
+        "it has no parameters, but text was typed"
+      } else if not is_legal {
+        "not allowed in safe mode, only in science"
+      } else if gesture is :enter {
+        if is_hazardous { "armed" } else { "sent" }
+      } else {
+        if is_armed { "sent" } else { "it's hazardous, and isn't armed" }
+      }
+
+      expected.push(answer)
+      is_armed = answer == "armed"
+    }
+  }
+
+  _ = operator.render()
+  expect operator.answers() == expected
+  expect (operator.app.mission.countdown() is not none) == is_armed
+}
+
+// Returns how each attempt ended: "sent", "armed" or the reason for its refusal.
+fn Operator.answers(self) -> List<Text> {
+  @app.mission.log.filter_map(record => match record.event {
+    :sent(_, _, _) => "sent"
+    :armed(_) => "armed"
+    :refused(_, reason) => reason
+    else => none
+  })
+}
+
+test "in a form with no parameters, all text stops every attempt, and no other key stops any" {
+  input = Gesture.input(each(Input.all))
+  (is_hazardous, is_legal) = each((false, true), (true, true), (true, false))
+  gestures: List<Gesture> = [
+    :enter,
+    input,
+    :execute,
+    :enter,
+    :pause,
+    :execute,
+    :reopen,
+    input,
+    :enter,
+    :open_step,
+    :enter,
+  ]
+  check_attempts(gestures, is_hazardous, is_legal)
+}
+
+test "that lasts until the command is opened afresh, whatever the operator does" (
+  gestures: Gestures,
+) {
+  check_attempts([Gesture.input(:letter)] + gestures + [Gesture.enter], each(true, false), true)
+}
+
+test "no built-in command goes out or is armed from a form in which a search was typed" {
+  for entry in file.builtin().entries {
+    if entry.is_retired { continue }
+
+    var dictionary = Dictionary.new()
+    dictionary.add(Entry { ..entry, modes: [:safe] })
+    settings = entry.parameters.map(one => " {one.name}={one.write(one.low)}").join("")
+    var operator = following(entry.name + settings, dictionary)
+    _ = operator.press("{ctrl_n}{escape}OBC_PING\r\r{ctrl_x}")
+    expect operator.answers().size >= 2
+    expect not operator.answers().has("sent") and not operator.answers().has("armed")
+  }
+}
+
+test "a form with fields keeps a letter, after any other key and on a screen of any size" {
+  (dictionary, line) = long_command(each(1, 12))
+  var operator = following(line, dictionary)
+  operator.session.resize(each((80, 24), (10, 3)))
+  _ = operator.press(ctrl_n)
+  operator.input(each(Input.all))
+  _ = operator.press("z" + "\r".repeat(12))
+  expect operator.app.form is some(form) and form.order.typed.any(text => text.contains("z"))
+  expect operator.sent().is_empty()
 }
