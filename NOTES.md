@@ -35,11 +35,16 @@
 13. A procedure never arms or sends anything by itself.
 14. A keep-alive never goes out sooner than its SECONDS after the last frame, or after the session began.
 15. A keep-alive never ends a step, and never makes the operator redo anything.
+16. No command goes out or is armed from a form that has ignored text that the operator typed. README.md
+    gives the limit, which is Esc and a capital O.
 
 ## Other rules
 - A command has to be legal when it's armed, and again when it's executed. A refused execution uses
   the arming up.
 - Arming again starts a new window. Leaving the form doesn't disarm, and the banner stays up.
+- In a form with no parameters, a space or a pasted line break is text, and Backspace doesn't take it
+  back. So is a byte that isn't UTF-8, and Esc with a capital O if they make no known key. Typing it
+  doesn't disarm by itself. Ctrl-N on a command's step opens that command afresh.
 - The banner is brought up to date ten times a second, so it can outlast the window by 0.1 s. Ctrl-X
   goes by the time of the key, and not by the banner.
 - A number that's finer than its parameter's last place gets `NAME must be in steps of STEP UNIT`,

@@ -23,6 +23,12 @@ that are built in. The log is added to uplink.log, or to the file that `--log FI
 | Page Up, Page Down | Scroll the log |
 | Ctrl-Q | Quits |
 
+Once any character has been typed or pasted in a form that has no parameters, every attempt to send, arm
+or execute from it is refused with `it has no parameters, but text was typed`, ahead of any other reason.
+Like any refusal, that cancels an arming. To go on, open the command afresh. Keys that type nothing, such
+as the arrows, don't count. The rule has a limit: Esc and a capital O that arrive together, as on a slow
+link, can be read as another key, such as Down or Enter. So **it's safer to search in lower case.**
+
 ## A first rehearsal
 1. Type `fire`, Enter, `1.5`, Enter, `aft`, Enter. It's refused, since the craft starts in safe mode.
 2. Type Esc, `nominal`, Enter, Enter, and then Esc, `maneuver`, Enter, Enter.
@@ -138,6 +144,8 @@ update of the time, ten times a second. A *record* is an entry in the log, befor
   was armed in that way.
 - Only Enter in the form arms a command. Apart from a keep-alive, what's armed or sent is the form's
   command, with the text that's in its fields.
+- Nothing is armed or sent from a form that has noticed stray text, and the form never forgets it.
+  Noticing the text is only tested.
 - An order to send that meets those conditions makes exactly one frame. An order to arm a legal,
   hazardous command arms it, and sends no frame.
 - The time of a key is read as the key is handled, and not at the last tick. It comes from a clock

@@ -7,16 +7,23 @@ import /src/dictionary/parameter { Parameter }
 import /src/uplink/frame { Command }
 import /src/uplink/gate { Refusal }
 
-// `typed` has the text of each parameter.
-pub data Order { entry: Entry, typed: List<Text> } where typed.size == entry.parameters.size
+pub data Order {
+  entry: Entry,
+  // The text of each parameter.
+  typed: List<Text>,
+  // Text was typed with no parameter to take it, so the operator may have meant another command.
+  has_stray_text: Bool = false,
+} where typed.size == entry.parameters.size and (typed.is_empty() or not has_stray_text)
 
 pub fn Order.blank(take entry: Entry) -> Order {
   Order { typed: List.filled(entry.parameters.size, Text()), entry }
 }
 
-// The command is the one that the operator picked, with the values that they typed.
+// The command is the one that the operator picked, with the values that they typed, and they typed
+// nothing else.
 pub spec fn asks_for(order: Order, command: Command) -> Bool {
   command.opcode == order.entry.opcode
+    and not order.has_stray_text
     and command.values.size == order.typed.size
     and every at, value in command.values {
       order.entry.parameters[at].read(order.typed[at]) == value
@@ -43,14 +50,20 @@ pub spec fn in_words(entry: Entry, values: [i32]) -> [u8] {
 pub fn Order.command(self) -> Command {
   claim if succeeds { asks_for(self, result) }
   claim if fails refusal {
-    refusal is :unreadable(at)
-      and at < @typed.size
-      and @entry.parameters[at].read(@typed[at]) is none
+    if @has_stray_text {
+      refusal == :stray_text
+    } else {
+      refusal is :unreadable(at)
+        and at < @typed.size
+        and @entry.parameters[at].read(@typed[at]) is none
+    }
   }
 
   claim every command: Command {
     if asks_for(self, command) { succeeds and result == command }
   }
+
+  if @has_stray_text { fail Refusal.stray_text }
 
   var values = List<i32>()
   for at, parameter in @entry.parameters {
@@ -98,6 +111,7 @@ pub fn Order.explain(self, refusal: Refusal) -> Text {
     :unknown_command => "it isn't in the dictionary"
     :retired => "it's retired"
     :wrong_count => "it has the wrong number of values"
+    :stray_text => "it has no parameters, but text was typed"
     :unreadable(at) => {
       parameter = @entry.parameters[at]
       "{parameter.name} must {parameter.broken_condition(@typed[at])}"

@@ -32,6 +32,9 @@ pub fn show(edit form: Form, edit mission: Mission, now: Duration) {
   claim every Mission.arm(_, order, _) returned _ { order == form.order }
   claim every Mission.send(_, order, _) returned _ { order == form.order }
 
+  // Stray text is never forgotten. It takes a new form to be rid of it.
+  claim if old form.order.has_stray_text { form.order.has_stray_text }
+
   // Only Enter in the form arms.
   claim before Mission.arm(_, _, _) {
     ui.text_input returned true or ui.is_pressed(:enter, :plain, _) returned true
@@ -87,6 +90,7 @@ fn fields(edit form: Form) -> Bool {
   if count == 0 {
     ui.label("No parameters", style: styles.muted)
     ui.spacer()
+    if has_typed_text() { form.order.has_stray_text = true }
     return ui.is_pressed(:enter)
   }
 
@@ -106,6 +110,28 @@ fn fields(edit form: Form) -> Bool {
   })
 
   is_submitted
+}
+
+// Returns true when a character is typed or pasted, and no field takes it.
+fn has_typed_text() -> Bool {
+  var has_typed = false
+  ui.on_event(event => {
+    if is_text(event) { has_typed = true }
+    is_text(event)
+  })
+
+  has_typed
+}
+
+fn is_text(event: tui.Event) -> Bool {
+  match event {
+    // Esc and a capital O that arrive together may be read as Alt-O.
+    :key(key, mods) => key is :char(_) and not mods.has_ctrl
+    :paste(text) => not text.is_empty()
+    // This may be a character that isn't UTF-8, or Esc and a word such as ON.
+    :unknown(bytes) => not bytes.starts_with("\x1b") or bytes.starts_with("\x1bO")
+    :mouse(_) | :focus_gained | :focus_lost | :answer(_, _) => false
+  }
 }
 
 fn field_name(at: Int) -> Text { "field {at}" }

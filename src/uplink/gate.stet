@@ -14,6 +14,7 @@ pub type Refusal =
   | unknown_command
   | retired
   | wrong_count
+  | stray_text
   | unreadable(parameter: Size)
   | out_of_range(parameter: Size)
   | wrong_mode(Mode)
@@ -80,7 +81,7 @@ pub spec fn is_deserved(
 ) -> Bool {
   entry = dictionary.find(command.opcode) else return refusal == :unknown_command
   match refusal {
-    :unknown_command | :unreadable(_) => false
+    :unknown_command | :stray_text | :unreadable(_) => false
     :retired => entry.is_retired
     :wrong_count => command.values.size != entry.parameters.size
     :out_of_range(at) => entry.parameters.get(at) is some(parameter)
