@@ -770,3 +770,35 @@ test "text that's typed after an arming stops its execution, and cancels it" {
     "DONE #1 DEPLOY_ANTENNA: antenna deployed",
   ]
 }
+
+// Types the keys in the first second. Then this much time passes with no tick, as it does in a
+// suspend, and the session is stopped. test/suspend.py does that with a real Ctrl-Z.
+fn stop_after_gap(keys: Str, gap: Duration) {
+  run_as_written()
+  Stdin.after(500ms, keys)
+  stop_in_each_way(840ms)
+  _ = tasks.all(main, () => {
+    _ = tasks.sleep(830ms)
+    Process.time_asleep += gap
+  })
+}
+
+test "a session that ends while it's suspended logs an arming's true end, and sends nothing" {
+  if each(false, true) { use_keep_alive("2") }
+  (gap, ending) = each(
+    (30s, "T+0:00:30 DISARMED OBC_REBOOT: the window closed"),
+    (4s, "T+0:00:04 DISARMED OBC_REBOOT: the session ended"),
+  )
+
+  stop_after_gap("obc_reboot\r\r", gap)
+  expect logged("uplink.log")[1..] == ["T+0:00:00 ARMED OBC_REBOOT", ending]
+}
+
+test "it also logs a battery that ran low meanwhile" {
+  names = [
+    "mode_nominal", "mode_science", "comm_transmitter_on", "cam_power_on", "thermal_heater_on",
+  ]
+  stop_after_gap(names.map(name => "{name}\r\r\x1b").join(""), 120s)
+  expect logged("uplink.log").last()
+    == "T+0:02:00 ALERT the battery ran low at T+0:01:26, so the craft is in safe mode"
+}
