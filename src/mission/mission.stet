@@ -97,6 +97,12 @@ fn mode_at(craft: Craft, now: Duration) -> Mode {
   later.mode
 }
 
+// Returns when the craft falls back to safe mode, if it does by this time. It's for claims too.
+fn fall_back_by(craft: Craft, now: Duration) -> Duration? {
+  var later = copy craft
+  later.advance(now)
+}
+
 spec fn sent_count(log: [Record]) -> Int { log.count(record => record.event is :sent(_, _, _)) }
 
 spec fn ended_count(log: [Record]) -> Int {
@@ -259,6 +265,17 @@ pub fn Mission.skip_step(edit self, now: Duration) {
 
 // Ends any arming and the procedure, so that the log doesn't stop with one still open.
 pub fn Mission.end(edit self, now: Duration) {
+  // The log accounts for all the time up to the end, however long ago the last tick was.
+  claim if old @armed_summary is some(words) and old @gate.armed is some(arming) {
+    @has_logged(old @log.size, now, :disarmed(words, cause_at_end(arming, now)))
+  }
+
+  claim if fall_back_by(old @craft, now) is some(time) {
+    @has_logged(old @log.size, now, :fell_back(time))
+  }
+
+  claim Craft.receive never called
+
   // A wait may have run out since the last tick, and it mustn't be counted as left.
   if @procedure.current() is not none { @advance(now) }
 
@@ -268,6 +285,15 @@ pub fn Mission.end(edit self, now: Duration) {
     @procedure.abandon()
     @record(:procedure_ended(@procedure.tally))
   }
+}
+
+spec fn cause_at_end(arming: gate.Arming, now: Duration) -> Cause {
+  if now - arming.time >= 10s { :expired } else { :session_end }
+}
+
+// The log has this record, at position `start` or later.
+spec fn Mission.has_logged(self, start: Int, time: Duration, event: Event) -> Bool {
+  any at in start..@log.size { @log[at].time == time and @log[at].event == event }
 }
 
 // Sends the order or refuses it. Only the procedure's lines come after the record of how it ended.

@@ -756,3 +756,28 @@ test "keep-alives go out when the ticket says, and the rest is as it would be wi
   expect mission.operators_story() == without.operators_story()
   expect mission.craft == without.craft
 }
+
+test "a session's end logs what a tick just before it would have, with or without a procedure" (
+  steps: List<Written>,
+  acts: List<(Pause, Act)>,
+  gap: u8,
+) {
+  var mission = keeping_alive(1, each("", steps.map(step => step.text).join("\n"))), now = 0s
+
+  // These run the battery down within two minutes.
+  for line in ["MODE_NOMINAL", "COMM_TRANSMITTER_ON", "CAM_POWER_ON", "THERMAL_HEATER_ON"] {
+    mission.send(typed(line), now)
+  }
+
+  for (pause, act) in acts.first_items(10) {
+    now += pause * 1s
+    mission.act(act, now)
+  }
+
+  now += gap * 1s
+  var watched = copy mission
+  watched.advance(now)
+  watched.end(now)
+  mission.end(now)
+  expect mission.lines() == watched.lines()
+}
