@@ -37,6 +37,8 @@
 15. A keep-alive never ends a step, and never makes the operator redo anything.
 16. No command goes out or is armed from a form that has ignored text that the operator typed. README.md
     gives the limit, which is Esc and a capital O.
+17. When a session ends, its log has every arming's true end, and every fall back to safe mode, even if
+    it ends while it's suspended.
 
 ## Other rules
 - A command has to be legal when it's armed, and again when it's executed. A refused execution uses
@@ -71,6 +73,8 @@
   in the file. Within a session, a frame's number shows that it's the same frame.
 - The log also has armings and why they ended, the craft's results, and its falls back to safe mode.
   Its times count from the start of the session. Like the craft, they run on while the computer sleeps.
+- After a sleep or a suspend, the line for a closed window or a low battery has the time when the console
+  woke or ended. An ALERT's words say when the battery ran low.
 - Each session starts with a new craft, and with frame 1. After 65535 the sequence goes on from 0.
 - The link is instant and loses nothing, and a burn or a deployment is over at once. A burn uses
   the fuel for a whole number of milliseconds, rounded up.

@@ -276,9 +276,7 @@ pub fn Mission.end(edit self, now: Duration) {
 
   claim Craft.receive never called
 
-  // A wait may have run out since the last tick, and it mustn't be counted as left.
-  if @procedure.current() is not none { @advance(now) }
-
+  @advance(now)
   @gate.disarm()
   @record_disarming(@armed_summary.take(), :session_end)
   if @procedure.current() is not none {
