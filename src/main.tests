@@ -802,3 +802,31 @@ test "it also logs a battery that ran low meanwhile" {
   expect logged("uplink.log").last()
     == "T+0:02:00 ALERT the battery ran low at T+0:01:26, so the craft is in safe mode"
 }
+
+fn ping_dictionary(effect: Str) -> Text {
+  "0x0001 | OBC_PING | any | | Ask for a reply\n  does {effect}\n"
+}
+
+test "an OBC_PING that has an effect stops the console, but only with --keep-alive" {
+  dictionary = ping_dictionary(each("reboot", "enter safe", "off camera", "capture"))
+  if each(true, false) {
+    expect rehearse(dictionary, "\r\r")[0] == "SENT #1 OBC_PING [eb900001000100200a6df4]"
+  } else {
+    io.save("team.txt", dictionary)
+    Env.arguments = ["--dictionary", "team.txt"]
+    use_keep_alive("1")
+    Stdin.after(1500ms, quit)
+    expect main() == 1 and not io.exists("uplink.log")
+    expect Log.lines
+      == ["console: can't keep the link alive: OBC_PING has an effect other than report"]
+  }
+}
+
+test "an OBC_PING that only reports can keep the link alive" {
+  io.save("team.txt", ping_dictionary("report"))
+  Env.arguments = ["--dictionary", "team.txt"]
+  use_keep_alive("1")
+  Stdin.after(1500ms, quit)
+  expect main() == 0
+  expect debrief()[1..] == ["DONE #1 OBC_PING: battery 80%, 120.0 g, 0 images", "KEEP-ALIVE #1"]
+}
