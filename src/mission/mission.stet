@@ -90,12 +90,14 @@ pub fn Mission.new(
   Mission { dictionary, procedure: Procedure.new(steps), keep_alive }
 }
 
-// Returns the mode that the craft is in by this time, if it hears nothing more. It's for claims.
-fn mode_at(craft: Craft, now: Duration) -> Mode {
+// Returns the craft as it is by this time, if it hears nothing more. It's for claims.
+fn craft_at(craft: Craft, now: Duration) -> Craft {
   var later = copy craft
   _ = later.advance(now)
-  later.mode
+  later
 }
+
+fn mode_at(craft: Craft, now: Duration) -> Mode { craft_at(craft, now).mode }
 
 // Returns when the craft falls back to safe mode, if it does by this time. It's for claims too.
 fn fall_back_by(craft: Craft, now: Duration) -> Duration? {
@@ -394,6 +396,9 @@ pub fn Mission.keep_link_alive(edit self, now: Duration) {
   // It takes nothing from the operator. Only a wait whose time is up can end here.
   claim @gate.armed == old @gate.armed
   claim is_wait_over(old @procedure, now) or identical(@procedure, old @procedure)
+
+  // The craft is just as it would be if only the time had passed.
+  claim identical(@craft, craft_at(old @craft, now))
 
   // It's an ordinary frame: legal, numbered and logged, like those of `send`.
   claim before Craft.receive(receiver, _, bytes) {
