@@ -1,13 +1,7 @@
 # Notes
 
 ## Open questions
-- May a keep-alive wait while a command is armed? The ticket wants it within 0.1 s, but a ping there
-  would have to cancel the arming (rule 3), which the operator would then redo (rule 15). So it waits,
-  and the link can stay quiet for up to 10 seconds after the latest arming. To ping on time, SPEC.md
-  would have to let a keep-alive come between an arming and its execution.
-- Should `--keep-alive` refuse an OBC_PING that has a `does`? It isn't among the ticket's conditions, so
-  it's accepted, and each keep-alive has that effect. One such as `does reboot` would undo the
-  operator's work on the craft, which is the one exception to rule 15.
+None.
 
 ## Rules that must always hold
 1. A command goes out only if every parameter is within its dictionary range, and the craft is at
@@ -34,7 +28,8 @@
     while it was current.
 13. A procedure never arms or sends anything by itself.
 14. A keep-alive never goes out sooner than its SECONDS after the last frame, or after the session began.
-15. A keep-alive never ends a step, and never makes the operator redo anything.
+15. A keep-alive never ends a step, and never makes the operator redo anything. It never changes the
+    craft's mode, its devices or what it has stored.
 16. No command goes out or is armed from a form that has ignored text that the operator typed. README.md
     gives the limit, which is Esc and a capital O.
 17. When a session ends, its log has every arming's true end, and every fall back to safe mode, even if
@@ -100,4 +95,4 @@
 - The count to a keep-alive starts when a frame really goes out, even one that fails on board, and not
   when it was due. An arming doesn't start it again. No keep-alive is sent as the session ends.
 - A wrong SECONDS exits with code 2, as any wrong option does. If OBC_PING is unfit in several ways, the
-  first is named: retired, hazardous, parameters, and then modes.
+  first is named: retired, hazardous, parameters, modes, and then its effect.

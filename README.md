@@ -86,12 +86,13 @@ missed. It's an ordinary frame, with one more line in the log:
     T+0:00:02 KEEP-ALIVE #1
 
 It leaves the search and the form as they are, never counts for a step, and is never off-procedure.
-**While a command is armed, the ping waits,** since any other command would cancel the arming. It goes
-out when the arming ends, unless that's by an execution, which starts the count again.
+**While a command is armed, the ping waits,** however often it's armed again, since any other command
+would cancel the arming. It goes out when the arming ends, unless that's by an execution, which starts
+the count again.
 
-With this option, the dictionary needs an OBC_PING that isn't retired or hazardous, has no parameters
-and is allowed in every mode. Otherwise the console says which of those is wrong, and exits with code 1.
-If you give OBC_PING a `does`, every keep-alive has that effect.
+With this option, the dictionary needs an OBC_PING that isn't retired or hazardous, has no parameters,
+is allowed in every mode, and has no `does` but `report`. Otherwise the console says which of those is
+wrong, and exits with code 1.
 
 ## The dictionary
 A command is a line of `OPCODE | NAME | MODES | FLAGS | SUMMARY`, with its parameters and its effect
@@ -180,6 +181,7 @@ update of the time, ten times a second. A *record* is an entry in the log, befor
   frame starts the count again.
 - None goes out while an arming's window is open, and none changes an arming. At any other time, if
   the console looks and finds one due, it sends exactly one.
+- One never changes the craft's mode, its devices, what it has stored or anything else about it.
 - Sending one never ends a step, and is never counted as off-procedure.
 - Its command has no parameters and isn't hazardous. It's checked, numbered and logged like any other
   frame, and a KEEP-ALIVE record with its number comes after it.

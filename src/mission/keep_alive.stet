@@ -14,14 +14,16 @@ pub table Problem | message: LogLine {
   hazardous       | "OBC_PING is hazardous"
   has_parameters  | "OBC_PING has parameters"
   limited_modes   | "OBC_PING isn't allowed in every mode"
+  has_effect      | "OBC_PING has an effect other than report"
 }
 
-// The ping is one of this dictionary's commands, and can never be refused.
+// The ping is one of this dictionary's commands, can never be refused, and changes nothing.
 pub spec fn KeepAlive.suits(self, dictionary: Dictionary) -> Bool {
   dictionary.entries.has(@ping)
     and not @ping.is_retired
     and not @ping.is_hazardous
     and @ping.parameters.is_empty()
+    and @ping.effect is none | some(:report)
     and every mode: Mode { @ping.modes.has(mode) }
 }
 
@@ -33,5 +35,6 @@ pub fn KeepAlive.new(dictionary: Dictionary, seconds: Interval) -> KeepAlive {
   if ping.is_hazardous { fail Problem.hazardous }
   if not ping.parameters.is_empty() { fail Problem.has_parameters }
   if not Mode.all.all(mode => ping.modes.has(mode)) { fail Problem.limited_modes }
+  if ping.effect is some(effect) and effect != :report { fail Problem.has_effect }
   KeepAlive { ping, seconds }
 }

@@ -20,6 +20,20 @@ test "a ping that could be refused is turned down, with the reason" {
   expect KeepAlive.new(file.parse(text), 5) fails problem and problem == expected
 }
 
+test "a ping that could change the craft is turned down, after any other reason" {
+  effect = each("enter safe", "on gps", "off gps", "capture", "downlink", "reboot")
+  (modes_and_flags, parameter, expected) = each(
+    ("any |", "", Problem.has_effect),
+    ("any | retired", "", Problem.retired),
+    ("any | hazardous", "", Problem.hazardous),
+    ("any |", "  count int 1..1", Problem.has_parameters),
+    ("safe |", "", Problem.limited_modes),
+  )
+
+  dictionary = file.parse("0x1 | OBC_PING | {modes_and_flags} |\n{parameter}\n  does {effect}")
+  expect KeepAlive.new(dictionary, 5) fails problem and problem == expected
+}
+
 test "no mode may be left out" {
   left_out = each(Mode.all)
   modes = Mode.all.filter(mode => mode != left_out).map(mode => mode.name).join(" ")

@@ -683,11 +683,11 @@ test "it goes out once the window has closed, which is still the reason for a la
   ]
 }
 
-test "a team's ping has its own opcode, and is marked even if it fails on board" {
-  var mission = keeping_alive(1, "", file.parse("0x0777 | OBC_PING | any | |\n  does capture"))
+test "a team's ping has its own opcode, and may report" {
+  var mission = keeping_alive(1, "", file.parse("0x0777 | OBC_PING | any | |\n  does report"))
   mission.keep_link_alive(1s)
   expect mission.log[0].event is :sent(1, _, bytes) and frame.decode(bytes).command.opcode == 0x0777
-  expect mission.debrief() == ["FAILED #1 OBC_PING: the camera is off", "KEEP-ALIVE #1"]
+  expect mission.debrief() == ["DONE #1 OBC_PING: battery 80%, 120.0 g, 0 images", "KEEP-ALIVE #1"]
 }
 
 // Returns the log's lines without the keep-alives, or anything that has a frame's number in it.
