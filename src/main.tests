@@ -830,3 +830,13 @@ test "an OBC_PING that only reports can keep the link alive" {
   expect main() == 0
   expect debrief()[1..] == ["DONE #1 OBC_PING: battery 80%, 120.0 g, 0 images", "KEEP-ALIVE #1"]
 }
+
+test "the last message about an unsaved log has the file's name as it is" {
+  Env.arguments = ["--log", "lim.log"]
+  Fs.max_file_size = 1024
+  run_as_written()
+  Stdin.after(500ms, "obc_ping\r" + "\r".repeat(16) + quit)
+  expect main() == 1 and Stdout.out.ends_with("DONE #16 OBC_PING: acknowledged\n")
+  expect Log.lines
+    == [`console: can't save the end of the log, so it's printed above: "lim.log": it's too large`]
+}
