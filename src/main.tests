@@ -840,3 +840,27 @@ test "the last message about an unsaved log has the file's name as it is" {
   expect Log.lines
     == [`console: can't save the end of the log, so it's printed above: "lim.log": it's too large`]
 }
+
+test "every message about a file has its name as it is, and so does the warning on the screen" {
+  name = each("a.txt", "pass 2.txt", "débrief.txt", "it's-{"n".repeat(20)}")
+  (option, path, start, reason) = each(
+    ("--dictionary", name, "can't read the dictionary", "no such file or folder"),
+    ("--procedure", name, "can't read the procedure", "no such file or folder"),
+    ("--log", "none/{name}", "can't write the log", "no such file or folder"),
+    ("--log", name, "can't save the end of the log, so it's printed above", "it's too large"),
+  )
+
+  run_as_written()
+  Env.arguments = [option, path]
+  Fs.max_file_size = 60
+  Stdin.after(500ms, "obc_ping\r\r")
+  Stdin.after(900ms, quit)
+  (exit_code, shown) = tasks.all(main, () => {
+    _ = tasks.sleep(800ms)
+    screen()
+  })
+
+  problem = "\"{path}\": {reason}"
+  expect exit_code == 1 and Log.lines == ["console: {start}: {problem}"]
+  expect shown.contains("The log isn't being saved: {problem}") == (reason == "it's too large")
+}
