@@ -9,7 +9,7 @@ pub type LogFile {
   path: Path,
   saved_count: Size = 0,
   // Why the file is behind the log, if it is.
-  pub readonly problem: Text? = none,
+  pub readonly problem: io.Error? = none,
 }
 
 // Marks the start of a session, so that a log that can't be written is found out before any
@@ -41,7 +41,7 @@ pub fn LogFile.catch_up(edit self, records: [Record], wait: Duration = lock_wait
   if @saved_count == records.size { return }
 
   io.append_lines(@path, @unsaved(records), wait: wait) catch e {
-    @problem = "{e}"
+    @problem = e
     return
   }
 
