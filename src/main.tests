@@ -864,3 +864,18 @@ test "every message about a file has its name as it is, and so does the warning 
   expect exit_code == 1 and Log.lines == ["console: {start}: {problem}"]
   expect shown.contains("The log isn't being saved: {problem}") == (reason == "it's too large")
 }
+
+// Each bound has this many places.
+fn trim_dictionary(places: Size) -> Text {
+  zeros = "0".repeat(places)
+  "0x0001 | TRIM | any | | Trim the bias\n  bias decimal 0.{zeros}..0.{zeros[1..]}1\n"
+}
+
+test "it doesn't start if a decimal has 19 places, and gives the limit" {
+  expect_refusal(trim_dictionary(19), 2, "a decimal has at most 18 places")
+}
+
+test "with 18 places, it loads and the value goes out" {
+  expect rehearse(trim_dictionary(18), "\r1e-18\r")[0]
+    .starts_with("SENT #1 TRIM bias=0.000000000000000001 [eb90000100010100000001")
+}
