@@ -276,3 +276,63 @@ test "a unit may have digits in it, and a choice may be a number" {
   expect loaded.entries[0].parameters.map(parameter => parameter.range_text())
     == ["0 to 9 {unit}", "1200/9600"]
 }
+
+// What's true of some bounds. `count` is the number in its last place, or none if it's no number.
+table Bound | text: Str                | count: Int? | places: Int | exponent_digits: Int {
+  lowest    | "-2147483648"            | -2147483648 | 0           | 0
+  one       | "1"                      | 1           | 0           | 0
+  too_high  | "2147483648"             | 2147483648  | 0           | 0
+  tenths    | "-0.5"                   | -5          | 1           | 0
+  too_many  | "214748364.8"            | 2147483648  | 1           | 0
+  finest    | "0.000000000000000001"   | 1           | 18          | 0
+  too_fine  | "0.0000000000000000001"  | 1           | 19          | 0
+  far_finer | "0.00000000000000000000" | 0           | 20          | 0
+  thousand  | "1e3"                    | 1000        | 0           | 1
+  fraction  | "15e-1"                  | 15          | 1           | 1
+  padded    | "1e0001"                 | 10          | 0           | 4
+  missing   | ""                       | none        | 0           | 0
+  word      | "ten"                    | none        | 0           | 0
+  with_unit | "1.5m2"                  | none        | 1           | 0
+}
+
+// Returns the message for each of README.md's conditions that this range breaks.
+fn broken_conditions(is_whole: Bool, low: Bound, high: Bound) -> List<Str> {
+  bounds = [low, high]
+  conditions = [
+    (
+      "expected LOW..HIGH, with LOW no higher than HIGH and both within 32 bits",
+      bounds.any(bound => bound.count is not some(-2147483648..=2147483647))
+        or (low.places == high.places and low.count is some(a) and high.count is some(b) and a > b),
+    ),
+    (
+      "an int has no decimal places, and a decimal's bounds have the same number",
+      if is_whole { bounds.any(bound => bound.places > 0) } else { low.places != high.places },
+    ),
+    (
+      "a decimal's bounds show its places, so they can't have an exponent",
+      not is_whole and bounds.any(bound => bound.exponent_digits > 0),
+    ),
+    ("an exponent has at most 3 digits", bounds.any(bound => bound.exponent_digits > 3)),
+    ("a decimal has at least 1 place", not is_whole and bounds.any(bound => bound.places == 0)),
+    ("a decimal has at most 18 places", not is_whole and bounds.any(bound => bound.places > 18)),
+  ]
+
+  conditions.filter(condition => condition.1).map(condition => condition.0)
+}
+
+test "a range loads, or is refused for a condition that it really breaks" {
+  (kind, low, high) = (each("int", "decimal"), each(Bound.all), each(Bound.all))
+  broken = broken_conditions(kind == "int", low, high)
+  if mistake("{ping}  n {kind} {low.text}..{high.text}") is some((_, problem)) {
+    expect broken.has(problem.message.unquoted())
+  } else {
+    expect broken.is_empty()
+  }
+}
+
+test "a decimal with more than 18 places in either bound is told that, whatever the other has" {
+  (long, other) = ("1.{"0".repeat(each(19, 20, 1000))}", each("1", "0.5", "0.{"0".repeat(19)}"))
+  range = each("{long}..{other}", "{other}..{long}")
+  expect mistake("{ping}  n decimal {range}")?.1.message.unquoted()
+    == "a decimal has at most 18 places"
+}
