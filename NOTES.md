@@ -18,7 +18,7 @@ None.
 6. The log has every frame that was sent, and every refusal with its reason. A SENT line's number
    and words agree with its bytes.
 7. The reason for a refusal is true of what was typed. The operator is never told to meet a condition
-   that the value already meets.
+   that the value already meets. Nor is a dictionary's author, of a range.
 8. A number is never rounded to make it go out.
 9. Arming sends no frame. The console holds the arming, and only the execution goes out.
 10. Whatever dictionary is loaded, the thruster never fires and nothing is deployed unless that
@@ -58,6 +58,8 @@ None.
   names are unique, counting those of retired commands. A command has at most 255 parameters. No choice
   or word of a unit may begin with `#`, since it could be a comment. A no-break space also ends a unit's
   first word, so it can't hide one that's only digits.
+- If a range has several mistakes, a bound that isn't a number comes first, then a decimal's exponent,
+  and then more than 18 places. An int's bound may have an exponent, of at most 3 digits.
 - The program doesn't start if it can't write the log. If saving fails later, commands still go out, a
   warning shows, and it tries again each second. What's still unsaved at the end is printed, and the
   exit code is 1. A file that another program has locked counts as a failure, and holds up no key.

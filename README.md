@@ -110,8 +110,10 @@ indented below it. src/dictionary/commands.txt is the built-in one.
   `hazardous` and `retired`. A command that burns or deploys must be `hazardous`, even if it's retired.
   For any other, including a reboot, the flag alone decides whether it has to be armed.
 - A range includes both ends, and may be followed by a unit. A decimal has as many places as its
-  bounds are written with, so they can't have an exponent. A bound can't have a space in it, so a
-  unit's first word can't be only digits: `0..1 000 m` is a mistake, while `1/s` and `10ms` are units.
+  bounds are written with, so they can't have an exponent. It has at least 1 place and at most 18 places.
+  Each bound has to fit in 32 bits as the frame carries it, which for a decimal is without its point.
+  A bound can't have a space in it, so a unit's first word can't be only digits: `0..1 000 m` is a
+  mistake, while `1/s` and `10ms` are units.
   That can't catch `0..1 000m`, with no space before the `m`: it loads as 0 to 1, with the unit `000m`.
 - `does` says what the simulated craft does: `enter MODE`, `on DEVICE`, `off DEVICE`, `deploy PART`,
   `burn` (for as many seconds as the first parameter says), `capture`, `downlink`, `reboot` or

@@ -1,7 +1,7 @@
 // Reads a dictionary from its text. README.md describes the format.
 pub module
 
-import decimal
+import decimal { Places, Unbounded }
 import unicode
 import ./dictionary { Dictionary, Entry, Mode, max_parameters }
 import ./effect
@@ -24,6 +24,9 @@ pub table Problem     | message: LogLine {
   bad_parameter       | "expected a name, and then int RANGE, decimal RANGE or choice NAMES"
   bad_range           | "expected LOW..HIGH, with LOW no higher than HIGH and both within 32 bits"
   bad_places          | "an int has no decimal places, and a decimal's bounds have the same number"
+  too_few_places      | "a decimal has at least 1 place"
+  too_many_places     | "a decimal has at most 18 places"
+  long_exponent       | "an exponent has at most 3 digits"
   bad_exponent        | "a decimal's bounds show its places, so they can't have an exponent"
   spaced_bound        | "a bound can't have a space in it, and a unit can't begin with a number on its own"
   repeated_choice     | "two choices have the same name"
@@ -154,17 +157,38 @@ fn parse_number(name: Str, is_whole: Bool, range: Str, unit: Str) -> Parameter {
     fail Problem.spaced_bound
   }
 
+  if [low_text, high_text].any(text => Unbounded.read(text) is none) { fail Problem.bad_range }
   if not is_whole and range.find_in(numeral.exponent_marks) is not none {
     fail Problem.bad_exponent
   }
 
-  places = decimal.Places.of(count_places(low_text)) else fail Problem.bad_range
-  if count_places(high_text) != places or is_whole != (places == 0) { fail Problem.bad_places }
-
-  low = numeral.read(low_text, places) else fail Problem.bad_range
-  high = numeral.read(high_text, places) else fail Problem.bad_range
+  places = check_places(is_whole, count_places(low_text), count_places(high_text))
+  low = numeral.read(low_text, places) else fail bound_problem(low_text, places)
+  high = numeral.read(high_text, places) else fail bound_problem(high_text, places)
   if low > high { fail Problem.bad_range }
   Parameter { name, low, high, notation: :number(places, unit) }
+}
+
+// Returns the number of places that the two bounds share.
+fn check_places(is_whole: Bool, low_places: Int, high_places: Int) -> Places {
+  most = max(low_places, high_places)
+  if is_whole and most > 0 { fail Problem.bad_places }
+
+  places = Places.of(most) else fail Problem.too_many_places
+  if low_places != high_places { fail Problem.bad_places }
+  if not is_whole and places == 0 { fail Problem.too_few_places }
+  places
+}
+
+// Returns why `numeral.read` doesn't take this number. Unless it's an int with an exponent, such as
+// 15e-1 or 1e0001, that can only be its size.
+fn bound_problem(text: Str, places: Places) -> Problem {
+  number = Unbounded.read(text) else panic("a bound has been found to be a number")
+  (_, true_places) = number.size()
+  if true_places > places { return :bad_places }
+
+  is_allowed_int = places == 0 and number.int() is some(whole) and i32.of(whole) is not none
+  if is_allowed_int { :long_exponent } else { :bad_range }
 }
 
 fn count_places(number: Str) -> Int {

@@ -55,8 +55,9 @@ expect mistake("  n int 0..1") == (1, :no_heading)
 expect mistake(ping + each("  n", "  n int", "  n choice", "  n real 0..1")) == (2, :bad_parameter)
 expect mistake(ping + "  n int " + each("5", "2..1", "0..", "0..2147483648")) == (2, :bad_range)
 
-expect mistake(ping + "  n " + each("int 0.0..1.0", "decimal 0..1", "decimal 0.1..1"))
-  == (2, :bad_places)
+expect mistake(ping + "  n " + each("int 0.0..1.0", "decimal 0.1..1")) == (2, :bad_places)
+expect mistake(ping + "  n decimal 0..1") == (2, :too_few_places)
+expect mistake(ping + "  n int 0..1e" + "9".repeat(each(3, 4, 30))) == (2, :bad_range)
 
 test "an exponent's digit isn't taken for a decimal place" {
   expect mistake(ping + "  n decimal " + each("1.5e3..2.5e3", "0.00..1.0E1")) == (2, :bad_exponent)
