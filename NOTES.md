@@ -96,5 +96,7 @@ None.
   in a frame. A late Ctrl-X is still told that the window has closed, even after a keep-alive.
 - The count to a keep-alive starts when a frame really goes out, even one that fails on board, and not
   when it was due. An arming doesn't start it again. No keep-alive is sent as the session ends.
+  But if another program stopped the console, as by SIGSTOP and not by Ctrl-Z, a ping that's overdue can
+  go out as it wakes, before it learns of a `kill`.
 - A wrong SECONDS exits with code 2, as any wrong option does. If OBC_PING is unfit in several ways, the
   first is named: retired, hazardous, parameters, modes, and then its effect.

@@ -8,7 +8,8 @@ allow, and a hazardous command that wasn't armed in the last 10 seconds.
     tmp/main
 
 It's laid out for 80 by 24 or larger. `--dictionary FILE` loads your own commands in place of the 216
-that are built in. The log is added to uplink.log, or to the file that `--log FILE` names.
+that are built in. The log is added to uplink.log, or to the file that `--log FILE` names. A log that's
+sent to the console's own terminal, as by `--log /dev/stdout`, is lost.
 `--procedure FILE` follows a written procedure, and `--keep-alive SECONDS` pings a quiet link.
 
 | Key | What it does |
@@ -212,8 +213,8 @@ frame's bytes and the records in memory. They don't rule out a panic, which woul
 time never goes back is checked at run time.
 
 These are only tested:
-- Reading the dictionary's file, including its modes, flags and ranges, and that no command takes
-  lines from under a heading that's commented out.
+- Reading the dictionary's file, including its modes, flags and ranges, the reasons for its mistakes,
+  and that no command takes lines from under a heading that's commented out.
 - Reading a procedure's file, including its values and the reasons for its mistakes.
 - That a command or a check that did happen is logged as done, which frames are marked as off-procedure,
   the NOT MET lines, and that the counts are right and are logged once.
@@ -226,7 +227,8 @@ These are only tested:
 - That a choice's name is accepted.
 - Drawing the screen, including the banner and the procedure's rows.
 - Writing a value as text, and turning a record into its line.
-- The words of a refusal, including which condition a number that can't be read is told.
+- The words of a refusal, including which condition a number that can't be read is told. That a form
+  notices stray text only if some was typed.
 - That the session's times all count from the same start.
 - That the log says when and why an arming ended, and has a fall back to safe mode, before the session's
   end. That the end is given the right time, however the console is stopped.

@@ -75,3 +75,8 @@ Neither README.md nor NOTES.md names these. The worst is first.
 3. **The form can't show a long list of choices.** At 80 by 24, with 36 such as `panel_x_plus` in a
    command's only parameter, it shows the first 12, and Down, End and Page Down don't reach the rest.
    They're accepted if typed, and a refusal lists them all in the log.
+
+## Since those reviews
+Both bugs of the second review are fixed. So is the first review's third gap, a keep-alive's `does`. A form
+with no parameters now refuses stray text, which narrows the second review's first gap to the limit that
+README.md gives. The owner has settled the other gaps as built.
