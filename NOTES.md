@@ -52,7 +52,8 @@ None.
 - Any other number outside the range, however large, is told the range. So is a field that's empty or
   has only spaces, and a wrong choice is told the choices.
 - A choice is typed in full, with A to Z in either case. Parameters have no defaults.
-- A field shows up to 21 columns of its text. If there's more, it has `…` in front.
+- A field shows up to 21 columns of its text. If there's more, it has `…` in front. It takes only UTF-8,
+  and drops any other byte.
 - The picker also lists commands that the current mode doesn't allow, and marks them.
 - One mistake in a dictionary stops the program from starting, with the line's number. Opcodes and
   names are unique, counting those of retired commands. A command has at most 255 parameters. No choice

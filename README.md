@@ -194,9 +194,9 @@ update of the time, ten times a second. A *record* is an entry in the log, befor
   SENT record.
 - A SENT record has the exact bytes that the craft received. Its number, command and values agree with
   those bytes.
-- Ending the session logs the end of an arming that the log still has open: that its window closed if 10
-  seconds have passed, and otherwise that the session ended. It also logs any fall back to safe mode since
-  the last tick, and sends nothing.
+- If a command was armed as of the last tick or order, ending the session logs why that ended: the window
+  closed if 10 seconds have passed, and otherwise the session ended. It also logs any fall back to safe
+  mode since then, and sends nothing.
 - No key or tick takes anything out of the log in memory.
 - A command is refused only for a condition that it really breaks. That the log and the form give that
   reason is only tested.
@@ -230,8 +230,8 @@ These are only tested:
 - The words of a refusal, including which condition a number that can't be read is told. That a form
   notices stray text only if some was typed.
 - That the session's times all count from the same start.
-- That the log says when and why an arming ended, and has a fall back to safe mode, before the session's
-  end. That the end is given the right time, however the console is stopped.
+- That while the session runs, the log says when and why an arming ended, and has each fall back to safe
+  mode. That a session is ended at the right time and with no keep-alive, even while it's suspended.
 - That the file gets every line in order, on a failing disk or one that several consoles share, and that
   saving is tried again each second.
 - The rest of the simulation, including when the battery runs low.
