@@ -879,3 +879,110 @@ test "with 18 places, it loads and the value goes out" {
   expect rehearse(trim_dictionary(18), "\r1e-18\r")[0]
     .starts_with("SENT #1 TRIM bias=0.000000000000000001 [eb90000100010100000001")
 }
+
+test "Ctrl-D after the window has closed does nothing, and only one Ctrl-X is told of the window" {
+  run_as_written()
+  Stdin.after(500ms, "obc_reboot\r\r")
+  Stdin.after(11_200ms, "\x04{ctrl_x}{ctrl_x}{quit}")
+  expect main() == 0
+  expect saved_lines() == [
+    "T+0:00:00 ARMED OBC_REBOOT",
+    "T+0:00:10 DISARMED OBC_REBOOT: the window closed",
+    "T+0:00:11 REFUSED OBC_REBOOT: the 10s arming window has closed",
+    "T+0:00:11 REFUSED OBC_REBOOT: it's hazardous, and isn't armed",
+  ]
+}
+
+fn saved_lines() -> List<Text> {
+  io.read_text("uplink.log").lines()[1..].map(line => copy line)
+}
+
+test "a command that was armed by hand during a wait does the step that follows" {
+  use_procedure("wait 2\nOBC_REBOOT")
+  Stdin.after(500ms, "obc_reboot\r\r")
+  Stdin.after(3200ms, ctrl_x + quit)
+  expect main() == 0
+  expect saved_lines() == [
+    "T+0:00:00 ARMED OBC_REBOOT",
+    "T+0:00:02 STEP 1 DONE wait 2",
+    "T+0:00:03 SENT #1 OBC_REBOOT [eb900001000300123c0f76]",
+    "T+0:00:03 DONE #1 OBC_REBOOT: restarted in safe mode",
+    "T+0:00:03 STEP 2 DONE OBC_REBOOT",
+    "T+0:00:03 PROCEDURE ENDED: 2 done, 0 skipped, 0 left, 0 off-procedure",
+  ]
+}
+
+test "a session that ends while it's suspended logs a wait, the battery and an arming, in order" {
+  use_procedure("wait 5\nOBC_PING")
+  use_keep_alive("2")
+  names = [
+    "mode_nominal", "mode_science", "comm_transmitter_on", "cam_power_on", "thermal_heater_on",
+  ]
+  stop_after_gap(names.map(name => "{name}\r\r\x1b").join("") + "obc_reboot\r\r", 120s)
+  expect saved_lines().last_items(5) == [
+    "T+0:00:00 ARMED OBC_REBOOT",
+    "T+0:00:05 STEP 1 DONE wait 5",
+    "T+0:02:00 ALERT the battery ran low at T+0:01:26, so the craft is in safe mode",
+    "T+0:02:00 DISARMED OBC_REBOOT: the window closed",
+    "T+0:02:00 PROCEDURE ENDED: 1 done, 0 skipped, 1 left, 5 off-procedure",
+  ]
+}
+
+test "stray text doesn't stop a keep-alive, and neither that nor a check clears it" {
+  use_procedure("check mode safe\nOBC_PING")
+  use_keep_alive("2")
+  Stdin.after(500ms, "obc_ping\rx")
+  Stdin.after(3200ms, "{ctrl_n}\r{ctrl_n}\r{quit}")
+  expect main() == 0
+  expect saved_lines() == [
+    "T+0:00:02 SENT #1 OBC_PING [eb900001000100200a6df4]",
+    "T+0:00:02 DONE #1 OBC_PING: acknowledged",
+    "T+0:00:02 KEEP-ALIVE #1",
+    "T+0:00:03 STEP 1 DONE check mode safe",
+    "T+0:00:03 REFUSED OBC_PING: {stray_text}",
+    "T+0:00:03 SENT #2 OBC_PING [eb90000200010032bfc21a]",
+    "T+0:00:03 DONE #2 OBC_PING: acknowledged",
+    "T+0:00:03 STEP 2 DONE OBC_PING",
+    "T+0:00:03 PROCEDURE ENDED: 2 done, 0 skipped, 0 left, 0 off-procedure",
+  ]
+}
+
+test "of a range's several mistakes, only the first is named" {
+  (range, reason) = each(
+    (
+      "decimal ten..1e3",
+      "expected LOW..HIGH, with LOW no higher than HIGH and both within 32 bits",
+    ),
+    (
+      "decimal 0.0000000000000000000..1e3",
+      "a decimal's bounds show its places, so they can't have an exponent",
+    ),
+    (
+      "int 1e0001..2.5",
+      "an int has no decimal places, and a decimal's bounds have the same number",
+    ),
+  )
+
+  expect_refusal("0x0001 | TRIM | any | | Trim the bias\n  bias {range}\n", 2, reason)
+}
+
+test "the dictionary's mistake is named first, then the procedure's, the ping's and the log's" {
+  (name, flag, step, message) = each(
+    (
+      "PING",
+      "hazardus",
+      "PONG",
+      "line 1 of the dictionary: the only flags are hazardous and retired",
+    ),
+    ("PING", "", "PONG", "line 1 of the procedure: PONG isn't in the dictionary"),
+    ("PING", "", "wait 1", "can't keep the link alive: OBC_PING isn't in the dictionary"),
+    ("OBC_PING", "", "wait 1", `can't write the log: "none/a.log": no such file or folder`),
+  )
+
+  io.save("d.txt", "0x0001 | {name} | any | {flag} | Ask for a reply")
+  io.save("p.txt", step)
+  Env.arguments = [
+    "--dictionary", "d.txt", "--procedure", "p.txt", "--keep-alive", "5", "--log", "none/a.log",
+  ]
+  expect main() == 1 and Log.lines == ["console: {message}"]
+}
