@@ -6,7 +6,7 @@ pub module
 import /src/craft/craft { Craft }
 import /src/dictionary/dictionary { Dictionary, Mode }
 import /src/uplink/frame { Command, Frame }
-import /src/uplink/gate { Cleared, Gate, Refusal }
+import /src/uplink/gate { Arming, Cleared, Gate, Refusal }
 import ./keep_alive { KeepAlive }
 import ./log { Cause, Event, Record, Reply }
 import ./order { Order, asks_for, in_words }
@@ -22,8 +22,6 @@ pub type Mission {
   pub readonly log: List<Record> = [],
   pub readonly replies: List<Reply> = [],
   gate: Gate = Gate.new(),
-  // The summary of the armed order, until its arming ends.
-  armed_summary: Text? = none,
   next_sequence: u16 = 1,
   // When the last frame went out, or else when the session began.
   quiet_since: Duration = 0s,
@@ -69,14 +67,9 @@ pub type Mission {
   claim every method {
     @quiet_since == if @replies.size > old @replies.size { @now } else { old @quiet_since }
   }
-  // The summary is that of what the gate holds. Without one, the gate holds nothing that could
-  // fire.
-  claim if @armed_summary is some(words) {
-    @gate.armed is some(arming)
-      and arming.time <= @now
-      and is_worded(words, arming.command, @dictionary)
-  } else if @gate.armed is some(arming) {
-    @now - arming.time >= 10s
+  // An arming's summary is that of the command that it would fire.
+  claim if @gate.armed is some(arming) {
+    arming.time <= @now and is_worded(arming.summary, arming.command, @dictionary)
   }
 
 pub fn Mission.new(
@@ -147,10 +140,11 @@ pub fn Mission.advance(edit self, now: Duration) {
   claim not is_wait_over(@procedure, now)
   claim is_wait_over(old @procedure, now) or identical(@procedure, old @procedure)
 
+  arming = copy @open_arming()
   @now = now
   @end_waits()
   if @craft.advance(now) is some(time) { @record(:fell_back(time)) }
-  if @countdown() is none { @record_disarming(@armed_summary.take(), :expired) }
+  if @open_arming() is none { @end_arming(arming, :timeout) }
 }
 
 // A wait ends at its own time, however late that's noticed, so a run of waits doesn't drift. That
@@ -172,6 +166,47 @@ fn Mission.end_waits(edit self) {
   }
 }
 
+// Returns the gate's arming, unless its window has closed.
+fn Mission.open_arming(self) -> read Arming? {
+  if (try @gate.armed).time_left(@now) is none { return none }
+  @gate.armed
+}
+
+// What ends an arming. The last three are the operator's orders, each with its summary.
+type Trigger =
+  | timeout
+  | disarm
+  | session_end
+  | order_to_arm(Str)
+  | order_refused(Str)
+  | order_cleared(Str)
+
+// Every arming ends here. `open` is what `open_arming` returned just before the trigger, since
+// afterward the window has closed or the gate has used the arming up.
+fn Mission.end_arming(edit self, open: Arming?, trigger: Trigger) {
+  // A closed window stays in the gate, so that a late execution can be told of it.
+  if trigger is not :timeout { @gate.disarm() }
+
+  arming = open else return
+  cause: Cause = match trigger {
+    :timeout => :expired
+    :disarm => :operator
+    :session_end => :session_end
+
+    // This only chooses the log's words, so it compares words. An order with stray text asks for no
+    // command, so `Order.is_same_as` would call it another one, though the log names the armed one.
+    :order_to_arm(summary) | :order_refused(summary) | :order_cleared(summary)
+      if summary != arming.summary => :other_command
+    :order_to_arm(_) => :rearming
+    :order_refused(_) => :refusal
+
+    // This is its execution, which has a SENT line in place of a DISARMED one.
+    :order_cleared(_) => return
+  }
+
+  @record(:disarmed(arming.summary, cause))
+}
+
 // Returns what's armed, and how long is left to execute it.
 pub fn Mission.countdown(self) -> (Text, Duration)? {
   claim (result is not none)
@@ -180,7 +215,9 @@ pub fn Mission.countdown(self) -> (Text, Duration)? {
     is_worded(words, arming.command, @dictionary) and left == 10s - (@now - arming.time)
   }
 
-  (try @armed_summary, try (try @gate.armed).time_left(@now))
+  arming = try @gate.armed
+  left = try arming.time_left(@now)
+  (arming.summary, left)
 }
 
 // Right after an order, returns how it ended. The procedure's lines may come after that in the log.
@@ -212,15 +249,13 @@ pub fn Mission.arm(edit self, order: Order, now: Duration) {
   }
 
   @advance(now)
-  @gate.disarm()
-  armed = @armed_summary.take()
-  @record_disarming(armed, if armed == order.summary() { :rearming } else { :other_command })
-  @gate.arm(@dictionary, order.command(), @craft.mode, now) catch refusal {
+  summary = order.summary()
+  @end_arming(@open_arming(), :order_to_arm(summary))
+  @gate.arm(@dictionary, order.command(), summary, @craft.mode, now) catch refusal {
     return @refuse(order, refusal)
   }
 
-  @armed_summary = order.summary()
-  @record(:armed(order.summary()))
+  @record(:armed(summary))
 }
 
 pub fn Mission.disarm(edit self, now: Duration) {
@@ -229,8 +264,7 @@ pub fn Mission.disarm(edit self, now: Duration) {
   claim is_wait_over(old @procedure, now) or identical(@procedure, old @procedure)
 
   @advance(now)
-  @gate.disarm()
-  @record_disarming(@armed_summary.take(), :operator)
+  @end_arming(@open_arming(), :disarm)
 }
 
 // Tests the current step if it's a check. If it's a command, returns it for the operator to send.
@@ -268,8 +302,8 @@ pub fn Mission.skip_step(edit self, now: Duration) {
 // Ends any arming and the procedure, so that the log doesn't stop with one still open.
 pub fn Mission.end(edit self, now: Duration) {
   // The log accounts for all the time up to the end, however long ago the last tick was.
-  claim if old @armed_summary is some(words) and old @gate.armed is some(arming) {
-    @has_logged(old @log.size, now, :disarmed(words, cause_at_end(arming, now)))
+  claim if old @gate.armed is some(arming) and old @now - arming.time < 10s {
+    @has_logged(old @log.size, now, :disarmed(arming.summary, cause_at_end(arming, now)))
   }
 
   claim if fall_back_by(old @craft, now) is some(time) {
@@ -279,15 +313,14 @@ pub fn Mission.end(edit self, now: Duration) {
   claim Craft.receive never called
 
   @advance(now)
-  @gate.disarm()
-  @record_disarming(@armed_summary.take(), :session_end)
+  @end_arming(@open_arming(), :session_end)
   if @procedure.current() is not none {
     @procedure.abandon()
     @record(:procedure_ended(@procedure.tally))
   }
 }
 
-spec fn cause_at_end(arming: gate.Arming, now: Duration) -> Cause {
+spec fn cause_at_end(arming: Arming, now: Duration) -> Cause {
   if now - arming.time >= 10s { :expired } else { :session_end }
 }
 
@@ -357,16 +390,13 @@ pub fn Mission.send(edit self, order: Order, now: Duration) {
   }
 
   @advance(now)
-  armed = @armed_summary.take()
-  is_other = armed != order.summary()
+  arming = copy @open_arming()
   cleared = @gate.clear(@dictionary, order.command(), @craft.mode, now) catch refusal {
-    // An order that can't be read never reaches the gate, but it's still another command.
-    @gate.disarm()
-    @record_disarming(armed, if is_other { :other_command } else { :refusal })
+    @end_arming(arming, :order_refused(order.summary()))
     return @refuse(order, refusal)
   }
 
-  if is_other { @record_disarming(armed, :other_command) }
+  @end_arming(arming, :order_cleared(order.summary()))
 
   // Saying this here makes the proof several times quicker.
   prove sent_count(@log) == sent_count(old @log)
@@ -428,7 +458,7 @@ pub fn Mission.keep_link_alive(edit self, now: Duration) {
 
   @advance(now)
   keep_alive = @keep_alive else return
-  if now - @quiet_since < keep_alive.seconds * 1s or @countdown() is not none { return }
+  if now - @quiet_since < keep_alive.seconds * 1s or @open_arming() is not none { return }
 
   @send_keep_alive(Order.blank(keep_alive.ping))
 }
@@ -521,10 +551,6 @@ fn Mission.end_step(edit self, ending: Ending, time: Duration) {
 
 fn Mission.refuse(edit self, order: Order, refusal: Refusal) {
   @record(:refused(order.summary(), order.explain(refusal)))
-}
-
-fn Mission.record_disarming(edit self, take armed: Text?, cause: Cause) {
-  if armed is some(summary) { @record(:disarmed(summary, cause)) }
 }
 
 fn Mission.record(edit self, take event: Event) {

@@ -185,6 +185,17 @@ test "arming the same command again isn't logged as another command" {
   ]
 }
 
+test "an order with stray text isn't logged as another command, if it names the armed one" {
+  var mission = after_sending([])
+  mission.arm(typed("OBC_REBOOT"), 0s)
+  order = Order { ..typed("OBC_REBOOT"), has_stray_text: true }
+  is_arming = each(true, false)
+  if is_arming { mission.arm(order, 1s) } else { mission.send(order, 1s) }
+
+  cause = if is_arming { "the operator asked to arm it again" } else { "its execution was refused" }
+  expect mission.lines()[1] == "T+0:00:01 DISARMED OBC_REBOOT: {cause}"
+}
+
 test "the operator can disarm" {
   var mission = armed_mission()
   mission.disarm(1s)

@@ -25,8 +25,9 @@ pub type Refusal =
 
 pub const window = 10s
 
-// Times are counted from the start of the session, on a clock that never goes back.
-pub data Arming { command: Command, time: Duration }
+// Times are counted from the start of the session, on a clock that never goes back. `summary` is
+// the command in words, for the banner and the log. The gate goes only by `command`.
+pub data Arming { command: Command, summary: Text, time: Duration }
 
 // Returns none once the window has closed.
 pub fn Arming.time_left(self, now: Duration) -> Duration? {
@@ -102,19 +103,26 @@ pub spec fn is_deserved(
 pub fn Gate.new() -> Gate { Gate {} }
 
 // Arms a hazardous command, in place of any other. If it's refused, nothing is left armed.
-pub fn Gate.arm(edit self, dictionary: Dictionary, command: Command, mode: Mode, now: Duration) {
+pub fn Gate.arm(
+  edit self,
+  dictionary: Dictionary,
+  command: Command,
+  summary: Text,
+  mode: Mode,
+  now: Duration,
+) {
   claim succeeds == may_arm(dictionary, command, mode)
   claim if fails refusal {
     is_deserved(refusal, dictionary, old @armed, command, mode, now)
   }
 
-  claim if succeeds { @armed == Arming { command, time: now } } else { @armed is none }
+  claim if succeeds { @armed == Arming { command, summary, time: now } } else { @armed is none }
 
   @armed = none
   entry = dictionary.find(command.opcode) else fail Refusal.unknown_command
   check_legal(entry, command, mode)
   if not entry.is_hazardous { fail Refusal.not_hazardous }
-  @armed = Arming { command, time: now }
+  @armed = Arming { command, summary, time: now }
 }
 
 pub fn Gate.disarm(edit self) { @armed = none }
@@ -188,7 +196,7 @@ pub fn nothing_fires_unasked(
   claim result
 
   if arms_other {
-    gate.arm(dictionary, other, modes.0, times.0) catch _ {}
+    gate.arm(dictionary, other, "another command", modes.0, times.0) catch _ {}
   } else {
     { _ = gate.clear(dictionary, other, modes.0, times.0) } catch _ {}
   }

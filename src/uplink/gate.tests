@@ -28,7 +28,7 @@ fn Gate.send(edit self, command: Command, mode: Mode, now: Duration) -> Command 
 // Returns a gate that armed a burn of one second, a minute into the session.
 fn armed_gate() -> Gate {
   var gate = Gate.new()
-  gate.arm(file.parse(commands), fire(10), :maneuver, 60s)
+  gate.arm(file.parse(commands), fire(10), "FIRE", :maneuver, 60s)
   gate
 }
 
@@ -78,15 +78,15 @@ test "another command cancels the arming, even if it's refused" {
 
 test "a second arming replaces the first, and has its own window" {
   var gate = armed_gate()
-  gate.arm(file.parse(commands), fire(20), :maneuver, 65s)
+  gate.arm(file.parse(commands), fire(20), "FIRE", :maneuver, 65s)
   expect gate.send(fire(20), :maneuver, 74s) == fire(20)
 }
 
 test "only a legal, hazardous command can be armed" {
   var gate = armed_gate()
   loaded = file.parse(commands)
-  expect gate.arm(loaded, fire(31), :maneuver, 61s) fails Refusal.out_of_range(0)
+  expect gate.arm(loaded, fire(31), "FIRE", :maneuver, 61s) fails Refusal.out_of_range(0)
   expect gate.armed is none
-  expect gate.arm(loaded, fire(10), :safe, 61s) fails Refusal.wrong_mode(:safe)
-  expect gate.arm(loaded, ping, :safe, 61s) fails Refusal.not_hazardous
+  expect gate.arm(loaded, fire(10), "FIRE", :safe, 61s) fails Refusal.wrong_mode(:safe)
+  expect gate.arm(loaded, ping, "PING", :safe, 61s) fails Refusal.not_hazardous
 }
