@@ -465,13 +465,12 @@ pub fn Mission.keep_link_alive(edit self, now: Duration) {
 
 fn Mission.send_keep_alive(edit self, ping: Order) {
   proved require @keep_alive is some(chosen) and ping.entry == chosen.ping
+  proved require @open_arming() is none
 
   // It never counts for a step, and is never off-procedure.
   claim identical(@procedure, old @procedure) and @log.size == old @log.size + 3
 
-  // The operator's gate may hold a closed window, which is still the reason for a late refusal.
-  var own_gate = Gate.new()
-  cleared = own_gate.clear(@dictionary, ping.command(), @craft.mode, @now) catch _ {
+  cleared = @gate.clear_keep_alive(@dictionary, ping.command(), @craft.mode, @now) catch _ {
     panic("a keep-alive is legal in every mode")
   }
 

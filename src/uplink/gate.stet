@@ -144,7 +144,32 @@ pub fn Gate.clear(
   claim if succeeds { contents(result) == command }
   claim @armed is none
 
-  armed = @armed.take()
+  run_checks(dictionary, @armed.take(), command, mode, now)
+}
+
+// Clears a keep-alive, with the same checks as any other command. It waits until no window is open,
+// so it has no arming to cancel. A closed window stays, as the reason for a late refusal.
+pub fn Gate.clear_keep_alive(
+  self,
+  dictionary: Dictionary,
+  ping: Command,
+  mode: Mode,
+  now: Duration,
+) -> Cleared<Command> {
+  proved require not (@armed is some(arming) and is_armed(@armed, arming.command, now))
+  claim succeeds == may_go_out(dictionary, none, ping, mode, now)
+  claim if succeeds { contents(result) == ping }
+
+  run_checks(dictionary, @armed, ping, mode, now)
+}
+
+fn run_checks(
+  dictionary: Dictionary,
+  armed: Arming?,
+  command: Command,
+  mode: Mode,
+  now: Duration,
+) -> Cleared<Command> {
   entry = dictionary.find(command.opcode) else fail Refusal.unknown_command
   check_legal(entry, command, mode)
   if entry.is_hazardous { check_armed(armed, command, now) }

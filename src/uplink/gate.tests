@@ -82,6 +82,13 @@ test "a second arming replaces the first, and has its own window" {
   expect gate.send(fire(20), :maneuver, 74s) == fire(20)
 }
 
+test "a keep-alive is checked like any other command, and can't use a closed window" {
+  (gate, loaded) = (armed_gate(), file.parse(commands))
+  expect contents(gate.clear_keep_alive(loaded, ping, :maneuver, 70s)) == ping
+  expect gate.clear_keep_alive(loaded, heat(0, 0), :safe, 70s) fails Refusal.wrong_mode(:safe)
+  expect gate.clear_keep_alive(loaded, fire(10), :maneuver, 70s) fails Refusal.window_closed
+}
+
 test "only a legal, hazardous command can be armed" {
   var gate = armed_gate()
   loaded = file.parse(commands)
