@@ -52,8 +52,15 @@ pub fn show(edit form: Form, edit mission: Mission, now: Duration) {
   ui.panel(title, width: :fill, height: :fill, () => {
     heading(form.order.entry, mission.craft.mode)
 
+    is_submitted = if form.order.typed.is_empty() {
+      note_stray_text(edit form)
+      no_fields()
+    } else {
+      fields(edit form)
+    }
+
     // Arming and executing have different keys, so that a key that's held down can't do both.
-    if fields(edit form) {
+    if is_submitted {
       if is_hazardous { mission.arm(form.order, now) } else { mission.send(form.order, now) }
       form.verdict = mission.verdict()
     } else if is_hazardous and ui.is_pressed(:char('x'), mods: :ctrl) {
@@ -84,16 +91,16 @@ fn heading(entry: Entry, mode: Mode) {
   }
 }
 
+// Stands in for the fields of a command with no parameters. Returns true when Enter is pressed.
+fn no_fields() -> Bool {
+  ui.label("No parameters", style: styles.muted)
+  ui.spacer()
+  ui.is_pressed(:enter)
+}
+
 // Returns true when Enter is pressed in the last field. In any other, it goes on to the next.
 fn fields(edit form: Form) -> Bool {
   count = form.order.typed.size
-  if count == 0 {
-    ui.label("No parameters", style: styles.muted)
-    ui.spacer()
-    if has_typed_text() { form.order.has_stray_text = true }
-    return ui.is_pressed(:enter)
-  }
-
   name_width = form.order.entry.parameters.map(each_one => each_one.name.char_count()).max() else 0
   var is_submitted = false
   ui.scroll("fields", takes_focus: false, () => {
@@ -110,6 +117,12 @@ fn fields(edit form: Form) -> Bool {
   })
 
   is_submitted
+}
+
+// Text that's typed where no field can take it was probably meant for the search, and the Enter
+// after it for another command. So the order is marked, and `Order.command` then refuses it.
+fn note_stray_text(edit form: Form) {
+  if has_typed_text() { form.order.has_stray_text = true }
 }
 
 // Returns true when a character is typed or pasted, and no field takes it.

@@ -96,11 +96,6 @@ pub fn show(edit app: App, now: Duration) {
     procedure_keys(edit app, now)
   })
 
-  prove app.search.offers_from(app.mission.dictionary)
-  prove if app.form is some(form) {
-    app.mission.dictionary.entries.has(form.order.entry) and not form.order.entry.is_retired
-  }
-
   if ui.is_pressed(:char('q'), mods: :ctrl) { ui.quit() }
   key_help(app)
 }
