@@ -7,40 +7,46 @@ import ./dictionary { Dictionary, Entry, Mode, max_parameters }
 import ./effect
 import ./numeral
 import ./parameter { Parameter }
+import ./text_file
 
 pub data BadLine { number: Int, problem: Problem }
 
-pub table Problem     | message: LogLine {
-  bad_heading         | "expected OPCODE | NAME | MODES | FLAGS | SUMMARY"
-  bad_opcode          | "an opcode is a number from 0x0000 to 0xFFFF"
-  bad_name            | "a command's name is made of capital letters, digits and underscores"
-  bad_modes           | "expected any, or some of safe, detumble, nominal, science and maneuver"
-  bad_flag            | "the only flags are hazardous and retired"
-  repeated_opcode     | "an earlier command has this opcode"
-  repeated_name       | "an earlier command has this name"
-  no_heading          | "an indented line needs a command above it"
-  commented_heading   | "the heading above this line is commented out"
-  trailing_comment    | "a comment needs a line to itself"
-  bad_parameter       | "expected a name, and then int RANGE, decimal RANGE or choice NAMES"
-  bad_range           | "expected LOW..HIGH, with LOW no higher than HIGH and both within 32 bits"
-  bad_places          | "an int has no decimal places, and a decimal's bounds have the same number"
-  too_few_places      | "a decimal has at least 1 place"
-  too_many_places     | "a decimal has at most 18 places"
-  long_exponent       | "an exponent has at most 3 digits"
-  bad_exponent        | "a decimal's bounds show its places, so they can't have an exponent"
-  spaced_bound        | "a bound can't have a space in it, and a unit can't begin with a number on its own"
-  repeated_choice     | "two choices have the same name"
-  repeated_parameter  | "the command already has a parameter with this name"
-  too_many_parameters | "a frame has room for only 255 parameters"
-  bad_effect          | "the simulated craft has no such effect"
-  repeated_effect     | "the command already has an effect"
-  bad_burn            | "a burn needs a first parameter above it, with the unit s and no negative values"
-  unmarked_hazard     | "a command that burns or deploys must be hazardous"
+pub table Problem          | message: LogLine {
+  bad_heading              | "expected OPCODE | NAME | MODES | FLAGS | SUMMARY"
+  bad_opcode               | "an opcode is a number from 0x0000 to 0xFFFF"
+  bad_name                 | "a command's name is made of capital letters, digits and underscores"
+  bad_modes                | "expected any, or some of safe, detumble, nominal, science and maneuver"
+  bad_flag                 | "the only flags are hazardous and retired"
+  repeated_opcode          | "an earlier command has this opcode"
+  repeated_name            | "an earlier command has this name"
+  no_heading               | "an indented line needs a command above it"
+  commented_heading        | "the heading above this line is commented out"
+  trailing_comment         | "a comment needs a line to itself"
+  bad_parameter            | "expected a name, and then int RANGE, decimal RANGE or choice NAMES"
+  no_range                 | range_format
+  bound_not_number         | range_format
+  bound_too_large          | range_format
+  low_above_high           | range_format
+  bad_places               | "an int has no decimal places, and a decimal's bounds have the same number"
+  too_few_places           | "a decimal has at least 1 place"
+  too_many_places          | "a decimal has at most 18 places"
+  too_many_exponent_digits | "an exponent has at most 3 digits"
+  exponent_in_decimal      | "a decimal's bounds show its places, so they can't have an exponent"
+  spaced_bound             | "a bound can't have a space in it, and a unit can't begin with a number on its own"
+  repeated_choice          | "two choices have the same name"
+  repeated_parameter       | "the command already has a parameter with this name"
+  too_many_parameters      | "a frame has room for only 255 parameters"
+  bad_effect               | "the simulated craft has no such effect"
+  repeated_effect          | "the command already has an effect"
+  bad_burn                 | "a burn needs a first parameter above it, with the unit s and no negative values"
+  unmarked_hazard          | "a command that burns or deploys must be hazardous"
 }
+
+const range_format: LogLine =
+  "expected LOW..HIGH, with LOW no higher than HIGH and both within 32 bits"
 
 const builtin_text: Str = embed "commands.txt"
 const heading_bars = 4
-const byte_order_mark = "\u{feff}"
 const name_characters = ascii_set_where(c => c is 'A'..='Z' | '0'..='9' | '_')
 
 // The dictionary that comes with the program.
@@ -52,7 +58,7 @@ pub fn builtin() -> Dictionary {
 pub fn parse(text: Str) -> Dictionary {
   // Each entry, with the number of its first line.
   var entries = List<(Int, Entry)>(), is_heading_commented_out = false
-  for index, line in text.trim_prefix(byte_order_mark).lines() {
+  for index, line in text_file.lines(text) {
     if line.is_blank() { continue }
 
     number = index + 1
@@ -148,53 +154,69 @@ fn set_effect(edit entry: Entry, words: [Str]) {
   entry.effect = chosen
 }
 
-// The bounds say how many places the number has, so 0.0..1.0 goes in tenths.
+// Of several mistakes, the first that's tested here is named.
 fn parse_number(name: Str, is_whole: Bool, range: Str, unit: Str) -> Parameter {
-  (low_text, some(high_text)) = range.cut_text("..") else fail Problem.bad_range
+  (low_text, some(high_text)) = range.cut_text("..") else fail Problem.no_range
+  if begins_with_number(unit) { fail Problem.spaced_bound }
 
-  // The 000 of "0..1 000 m" would be shown as part of the bound, with a no-break space too.
-  if unicode.words(unit).first() is some(word) and word.bytes.all(c => c.is_digit()) {
-    fail Problem.spaced_bound
+  (low_bound, high_bound) = (Bound.read(low_text), Bound.read(high_text))
+  places = if is_whole {
+    int_places(low_bound, high_bound)
+  } else {
+    decimal_places(low_bound, high_bound)
   }
 
-  if [low_text, high_text].any(text => Unbounded.read(text) is none) { fail Problem.bad_range }
-  if not is_whole and range.find_in(numeral.exponent_marks) is not none {
-    fail Problem.bad_exponent
-  }
-
-  places = check_places(is_whole, count_places(low_text), count_places(high_text))
-  low = numeral.read(low_text, places) else fail bound_problem(low_text, places)
-  high = numeral.read(high_text, places) else fail bound_problem(high_text, places)
-  if low > high { fail Problem.bad_range }
+  (low, high) = (low_bound.value(places), high_bound.value(places))
+  if low > high { fail Problem.low_above_high }
   Parameter { name, low, high, notation: :number(places, unit) }
 }
 
-// Returns the number of places that the two bounds share.
-fn check_places(is_whole: Bool, low_places: Int, high_places: Int) -> Places {
-  most = max(low_places, high_places)
-  if is_whole and most > 0 { fail Problem.bad_places }
+// The 000 of "0..1 000 m" would be shown as part of the bound, with a no-break space too.
+fn begins_with_number(unit: Str) -> Bool {
+  unicode.words(unit).first() is some(word) and word.bytes.all(c => c.is_digit())
+}
 
-  places = Places.of(most) else fail Problem.too_many_places
-  if low_places != high_places { fail Problem.bad_places }
-  if not is_whole and places == 0 { fail Problem.too_few_places }
+// One end of a range. `places` counts all the digits that are written after its point.
+type Bound { text: Str, number: Unbounded, places: Int }
+
+fn Bound.read(text: Str) -> Bound {
+  number = Unbounded.read(text) else fail Problem.bound_not_number
+  after_point = text.cut('.').1 else ""
+  Bound { text, number, places: after_point.bytes.count(c => c.is_digit()) }
+}
+
+fn Bound.has_exponent(self) -> Bool { @text.find_in(numeral.exponent_marks) is not none }
+
+fn int_places(low: Bound, high: Bound) -> Places {
+  if low.places > 0 or high.places > 0 { fail Problem.bad_places }
+  0
+}
+
+// The bounds say how many places the number has, so 0.0..1.0 goes in tenths.
+fn decimal_places(low: Bound, high: Bound) -> Places {
+  if low.has_exponent() or high.has_exponent() { fail Problem.exponent_in_decimal }
+
+  places = Places.of(max(low.places, high.places)) else fail Problem.too_many_places
+  if low.places != high.places { fail Problem.bad_places }
+  if places == 0 { fail Problem.too_few_places }
   places
 }
 
-// Returns why `numeral.read` doesn't take this number. Unless it's an int with an exponent, such as
-// 15e-1 or 1e0001, that can only be its size.
-fn bound_problem(text: Str, places: Places) -> Problem {
-  number = Unbounded.read(text) else panic("a bound has been found to be a number")
-  (_, true_places) = number.size()
-  if true_places > places { return :bad_places }
+// Returns the bound as a frame carries it, which is how an operator's number is read too.
+fn Bound.value(self, places: Places) -> i32 {
+  if numeral.read(@text, places) is some(value) { return value }
 
-  is_allowed_int = places == 0 and number.int() is some(whole) and i32.of(whole) is not none
-  if is_allowed_int { :long_exponent } else { :bad_range }
+  // Only an int has come this far with an exponent, as in 15e-1 or 1e0001.
+  if @has_exponent() {
+    if @is_fraction() { fail Problem.bad_places }
+    if @is_32_bit_int() { fail Problem.too_many_exponent_digits }
+  }
+
+  fail Problem.bound_too_large
 }
 
-fn count_places(number: Str) -> Int {
-  (_, some(fraction)) = number.cut('.') else return 0
-  fraction.bytes.count(c => c.is_digit())
-}
+fn Bound.is_fraction(self) -> Bool { @number.size().1 > 0 }
+fn Bound.is_32_bit_int(self) -> Bool { @number.int() is some(whole) and i32.of(whole) is not none }
 
 fn parse_choice(name: Str, choices: [Str]) -> Parameter {
   // The operator may type a choice in either case.

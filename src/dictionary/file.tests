@@ -53,14 +53,19 @@ test "indented lines are the parameters, in order" {
 
 expect mistake("  n int 0..1") == (1, :no_heading)
 expect mistake(ping + each("  n", "  n int", "  n choice", "  n real 0..1")) == (2, :bad_parameter)
-expect mistake(ping + "  n int " + each("5", "2..1", "0..", "0..2147483648")) == (2, :bad_range)
+expect mistake(ping + "  n int 5") == (2, :no_range)
+expect mistake(ping + "  n int 0..") == (2, :bound_not_number)
+expect mistake(ping + "  n int 0..2147483648") == (2, :bound_too_large)
+expect mistake(ping + "  n int 2..1") == (2, :low_above_high)
+expect Problem.no_range.message.unquoted().starts_with("expected LOW..HIGH,")
 
 expect mistake(ping + "  n " + each("int 0.0..1.0", "decimal 0.1..1")) == (2, :bad_places)
 expect mistake(ping + "  n decimal 0..1") == (2, :too_few_places)
-expect mistake(ping + "  n int 0..1e" + "9".repeat(each(3, 4, 30))) == (2, :bad_range)
+expect mistake(ping + "  n int 0..1e" + "9".repeat(each(3, 4, 30))) == (2, :bound_too_large)
 
 test "an exponent's digit isn't taken for a decimal place" {
-  expect mistake(ping + "  n decimal " + each("1.5e3..2.5e3", "0.00..1.0E1")) == (2, :bad_exponent)
+  expect mistake(ping + "  n decimal " + each("1.5e3..2.5e3", "0.00..1.0E1"))
+    == (2, :exponent_in_decimal)
   expect parse(ping + "  n int 0..1e3").entries[0].parameters[0].high == 1000
 }
 
@@ -279,25 +284,25 @@ test "a unit may have digits in it, and a choice may be a number" {
 }
 
 // What's true of some bounds. `count` is the number in its last place, or none if it's no number.
-table Bound | text: Str                | count: Int? | places: Int | exponent_digits: Int {
-  lowest    | "-2147483648"            | -2147483648 | 0           | 0
-  one       | "1"                      | 1           | 0           | 0
-  too_high  | "2147483648"             | 2147483648  | 0           | 0
-  tenths    | "-0.5"                   | -5          | 1           | 0
-  too_many  | "214748364.8"            | 2147483648  | 1           | 0
-  finest    | "0.000000000000000001"   | 1           | 18          | 0
-  too_fine  | "0.0000000000000000001"  | 1           | 19          | 0
-  far_finer | "0.00000000000000000000" | 0           | 20          | 0
-  thousand  | "1e3"                    | 1000        | 0           | 1
-  fraction  | "15e-1"                  | 15          | 1           | 1
-  padded    | "1e0001"                 | 10          | 0           | 4
-  missing   | ""                       | none        | 0           | 0
-  word      | "ten"                    | none        | 0           | 0
-  with_unit | "1.5m2"                  | none        | 1           | 0
+table KnownBound | text: Str                | count: Int? | places: Int | exponent_digits: Int {
+  lowest         | "-2147483648"            | -2147483648 | 0           | 0
+  one            | "1"                      | 1           | 0           | 0
+  too_high       | "2147483648"             | 2147483648  | 0           | 0
+  tenths         | "-0.5"                   | -5          | 1           | 0
+  too_many       | "214748364.8"            | 2147483648  | 1           | 0
+  finest         | "0.000000000000000001"   | 1           | 18          | 0
+  too_fine       | "0.0000000000000000001"  | 1           | 19          | 0
+  far_finer      | "0.00000000000000000000" | 0           | 20          | 0
+  thousand       | "1e3"                    | 1000        | 0           | 1
+  fraction       | "15e-1"                  | 15          | 1           | 1
+  padded         | "1e0001"                 | 10          | 0           | 4
+  missing        | ""                       | none        | 0           | 0
+  word           | "ten"                    | none        | 0           | 0
+  with_unit      | "1.5m2"                  | none        | 1           | 0
 }
 
 // Returns the message for each of README.md's conditions that this range breaks.
-fn broken_conditions(is_whole: Bool, low: Bound, high: Bound) -> List<Str> {
+fn broken_conditions(is_whole: Bool, low: KnownBound, high: KnownBound) -> List<Str> {
   bounds = [low, high]
   conditions = [
     (
@@ -322,13 +327,32 @@ fn broken_conditions(is_whole: Bool, low: Bound, high: Bound) -> List<Str> {
 }
 
 test "a range loads, or is refused for a condition that it really breaks" {
-  (kind, low, high) = (each("int", "decimal"), each(Bound.all), each(Bound.all))
+  (kind, low, high) = (each("int", "decimal"), each(KnownBound.all), each(KnownBound.all))
   broken = broken_conditions(kind == "int", low, high)
   if mistake("{ping}  n {kind} {low.text}..{high.text}") is some((_, problem)) {
     expect broken.has(problem.message.unquoted())
   } else {
     expect broken.is_empty()
   }
+}
+
+test "a range's mistakes are named in a fixed order" {
+  (definition, first) = each(
+    ("int ten 000", Problem.no_range),
+    ("int ten..1 000", Problem.spaced_bound),
+    ("decimal 1e3..ten", Problem.bound_not_number),
+    ("decimal 0.{"0".repeat(19)}..1e3", Problem.exponent_in_decimal),
+    ("decimal 1..0.{"0".repeat(19)}", Problem.too_many_places),
+    ("decimal 2147483648..0.5", Problem.bad_places),
+    ("decimal 2147483648..0", Problem.too_few_places),
+    ("int 2147483648..1.e3", Problem.bad_places),
+    ("int 2147483648..15e-1", Problem.bound_too_large),
+    ("int 15e-1..1e0001", Problem.bad_places),
+    ("int 1e0001..15e-1", Problem.too_many_exponent_digits),
+    ("int 1..-2147483649", Problem.bound_too_large),
+  )
+
+  expect mistake("{ping}  n {definition}") == (2, first)
 }
 
 test "a decimal with more than 18 places in either bound is told that, whatever the other has" {

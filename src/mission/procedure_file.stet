@@ -2,6 +2,7 @@
 pub module
 
 import /src/dictionary/dictionary { Dictionary, Entry, Mode }
+import /src/dictionary/text_file
 import /src/uplink/gate
 import ./order { Order }
 import ./step { Percent, Seconds, Step, are_from }
@@ -10,14 +11,12 @@ pub data BadLine { number: Int, reason: Text }
 
 type Mistake { reason: Text }
 
-const byte_order_mark = "\u{feff}"
-
 // One mistake rejects the whole text, so that it isn't met halfway through a rehearsal.
 pub fn parse(text: Str, dictionary: Dictionary) -> List<Step> {
   claim if succeeds { are_from(result, dictionary) }
 
   var steps = List<Step>()
-  for index, line in text.trim_prefix(byte_order_mark).lines() {
+  for index, line in text_file.lines(text) {
     words = line.words().list()
     if words.is_empty() or words[0].starts_with("#") { continue }
 
