@@ -5,6 +5,7 @@ import system { FakeDisk, FakeEnv, FakeLog, FakeStdin, FakeStdout }
 import tasks
 import unix { FakeProcess, FakeTerminal, Process }
 import extra/tui
+import ./screen/keys { ctrl_c, ctrl_d, ctrl_n, ctrl_o, ctrl_q, ctrl_u, ctrl_x, down, escape, up }
 
 with Env = FakeEnv.new(),
   Fs, Disk, FileInfo, FileControl = FakeDisk.new(),
@@ -18,14 +19,14 @@ with Env = FakeEnv.new(),
 test "Ctrl-Q quits, and the terminal is put back" {
   // If the key were lost, the program would rightly keep running.
   run_as_written()
-  Stdin.after(2s, "\x11")
+  Stdin.after(2s, ctrl_q)
   expect main() == 0 and Terminal.mode is :normal
   expect Stdout.out.contains("OBC_PING")
 }
 
 test "Ctrl-C isn't a success" {
   run_as_written()
-  Stdin.after(1s, "\x03")
+  Stdin.after(1s, ctrl_c)
   expect main() == 130
 }
 
@@ -41,8 +42,6 @@ test "it says so if there's no terminal" {
   expect main() == 1 and Log.lines.any(line => line.contains("can't use the terminal"))
 }
 
-const quit = "\x11"
-
 // Returns the log file's lines, without their frames' bytes.
 fn logged(path: Path) -> List<Text> {
   io.read_text(path).lines().map(line => copy line.cut_text(" [").0)
@@ -51,8 +50,8 @@ fn logged(path: Path) -> List<Text> {
 test "the log is saved, after that of an earlier session" {
   run_as_written()
   io.save("uplink.log", "earlier\n")
-  Stdin.after(1500ms, "obc_ping\r\r\x1bobc_reboot\r\r")
-  Stdin.after(12500ms, "\x18{quit}")
+  Stdin.after(1500ms, "obc_ping\r\r{escape}obc_reboot\r\r")
+  Stdin.after(12500ms, "{ctrl_x}{ctrl_q}")
   expect main() == 0
 
   lines = logged("uplink.log")
@@ -76,7 +75,7 @@ test "setting the computer's clock neither stretches the window nor cuts it shor
     (11_060ms, "T+0:00:11 REFUSED OBC_REBOOT: the 10s arming window has closed"),
   )
 
-  Stdin.after(time, "\x18{quit}")
+  Stdin.after(time, "{ctrl_x}{ctrl_q}")
   expect main() == 0 and logged("uplink.log").last() == last_line
 }
 
@@ -89,7 +88,7 @@ test "the time that the computer spends asleep counts toward the window" {
   )
 
   Stdin.after(1050ms, "obc_reboot\r\r")
-  Stdin.after(3050ms, "\x18{quit}")
+  Stdin.after(3050ms, "{ctrl_x}{ctrl_q}")
   (exit_code, _) = tasks.all(main, () => {
     _ = tasks.sleep(2s)
     Process.time_asleep += nap
@@ -102,7 +101,7 @@ test "a team's own dictionary replaces the built-in one" {
   run_as_written()
   io.save("team.txt", "0x7 | WAVE | any | | Say hello\n")
   Env.arguments = ["--dictionary", "team.txt", "--log", "team.log"]
-  Stdin.after(500ms, "\r\r{quit}")
+  Stdin.after(500ms, "\r\r{ctrl_q}")
   expect main() == 0 and not Stdout.out.contains("OBC_PING")
   expect logged("team.log")[1] == "T+0:00:00 SENT #1 WAVE"
 }
@@ -126,7 +125,7 @@ test "what a full disk can't take is shown as a warning, and printed at the end"
   run_as_written()
   Fs.free_bytes = 60
   Stdin.after(1s, "obc_ping\r\r")
-  Stdin.after(5s, quit)
+  Stdin.after(5s, ctrl_q)
   expect main() == 1 and Stdout.out.contains("The log isn't being saved")
   expect Stdout.out.ends_with("DONE #1 OBC_PING: acknowledged\n")
 }
@@ -158,7 +157,7 @@ test "each time that saving fails, it catches up within a second of there being 
       expect logged("uplink.log")[2 * sequence - 1].ends_with("SENT #{sequence} OBC_PING")
     }
 
-    Stdin.after(0s, quit)
+    Stdin.after(0s, ctrl_q)
   })
 
   expect exit_code == 0
@@ -166,8 +165,8 @@ test "each time that saving fails, it catches up within a second of there being 
 
 fn stop_in_each_way(time: Duration) {
   match each("Ctrl-Q", "Ctrl-C", "SIGTERM") {
-    "Ctrl-Q" => Stdin.after(time, quit)
-    "Ctrl-C" => Stdin.after(time, "\x03")
+    "Ctrl-Q" => Stdin.after(time, ctrl_q)
+    "Ctrl-C" => Stdin.after(time, ctrl_c)
     else => Signals.after(time, :term)
   }
 }
@@ -201,8 +200,8 @@ test "what's unsaved is tried once more, however the program is stopped" {
 test "while another program holds the log's lock, Ctrl-X still fires within the window" {
   run_as_written()
   Stdin.after(1s, "obc_reboot\r\r")
-  Stdin.after(10_500ms, "\x18")
-  Stdin.after(15s, quit)
+  Stdin.after(10_500ms, ctrl_x)
+  Stdin.after(15s, ctrl_q)
   (exit_code, _) = tasks.all(main, () => {
     _ = tasks.sleep(500ms)
     _lock = io.lock("uplink.log")
@@ -218,7 +217,7 @@ fn expect_refusal(dictionary: Str, number: Int, reason: Str) {
   run_as_written()
   io.save("team.txt", dictionary)
   Env.arguments = ["--dictionary", "team.txt"]
-  Stdin.after(1s, quit)
+  Stdin.after(1s, ctrl_q)
   expect main() == 1
   expect Log.lines == ["console: line {number} of the dictionary: {reason}"]
 }
@@ -229,7 +228,7 @@ fn rehearse(dictionary: Str, keys: Str) -> List<Text> {
   io.save("team.txt", dictionary)
   Env.arguments = ["--dictionary", "team.txt"]
   Stdin.after(500ms, keys)
-  Stdin.after(900ms, quit)
+  Stdin.after(900ms, ctrl_q)
   expect main() == 0
   io.read_text("uplink.log").lines()[1..].map(line => copy line.trim_prefix("T+0:00:00 "))
 }
@@ -254,7 +253,7 @@ test "it doesn't start if a burn or a deployment isn't hazardous, even a retired
 test "a team's hazardous burn is only armed by Enter, and fires at Ctrl-X" {
   (key, outcome) = each(
     ("", "DISARMED FIRE duration=1.5: the session ended"),
-    ("\x18", "SENT #1 FIRE duration=1.5 [eb9000010301010000000f35f9e061]"),
+    (ctrl_x, "SENT #1 FIRE duration=1.5 [eb9000010301010000000f35f9e061]"),
   )
 
   expect rehearse(fire_dictionary("hazardous"), "\r1.5\r{key}")[..2]
@@ -302,7 +301,7 @@ test "nor if a parameter is, whether or not the comment is indented" {
 }
 
 test "a command that's commented out whole isn't offered, and the one above it is unchanged" {
-  lines = rehearse(builtin_without([213, 214]), "eps_hard_reset\r\r\x15eps_balance_cells\r\r")
+  lines = rehearse(builtin_without([213, 214]), "eps_hard_reset\r\r{ctrl_u}eps_balance_cells\r\r")
   expect lines.size == 2 and lines[1] == "DONE #1 EPS_BALANCE_CELLS: acknowledged"
 }
 
@@ -316,7 +315,7 @@ test "commands go out as written around one that's commented out, and a comment 
       rate int 0..9 1/s
     """
 
-  expect rehearse(dictionary, "ping\r\r\x1bset_rate\r3\r") == [
+  expect rehearse(dictionary, "ping\r\r{escape}set_rate\r3\r") == [
     "SENT #1 PING [eb900001000100200a6df4]",
     "DONE #1 PING: acknowledged",
     "SENT #2 SET_RATE rate=3 [eb90000200030100000003cee0103f]",
@@ -402,7 +401,7 @@ test "a wait goes by the arming window's clock"
     with Clock = FakeClock.new(), Process = FakeProcess.new() {
   use_procedure("wait 60\nwait 60")
   Clock.jump_after(1s, each(-1h, 1h))
-  Stdin.after(5500ms, quit)
+  Stdin.after(5500ms, ctrl_q)
   (exit_code, _) = tasks.all(main, () => {
     _ = tasks.sleep(2s)
     Process.time_asleep += 100s
@@ -415,15 +414,11 @@ test "a wait goes by the arming window's clock"
     ]
 }
 
-const ctrl_n = "\x0e"
-const ctrl_o = "\x0f"
-const ctrl_x = "\x18"
-
 // Follows the procedure with these keys, and returns the screen just before quitting.
 fn follow(procedure: Str, keys: Str) -> Text {
   use_procedure(procedure)
   Stdin.after(500ms, keys)
-  Stdin.after(900ms, quit)
+  Stdin.after(900ms, ctrl_q)
   (exit_code, shown) = tasks.all(main, () => {
     _ = tasks.sleep(800ms)
     screen()
@@ -461,7 +456,7 @@ test "after the last step, no frame is off-procedure, and the counts aren't logg
 
 test "a burn of 15 for 1.5 is off-procedure, and its step stays current" {
   procedure = "MODE_NOMINAL\nMODE_MANEUVER\nPROP_FIRE_THRUSTER nozzle=AFT duration=1.50\n"
-  wrong_burn = "\x1b[A\x1515\r\r{ctrl_x}"
+  wrong_burn = "{up}{ctrl_u}15\r\r{ctrl_x}"
   _ = follow(
     procedure,
     "{ctrl_n}\r{ctrl_n}\r{ctrl_n}{ctrl_x}{wrong_burn}{ctrl_n}\r{ctrl_n}{ctrl_x}",
@@ -481,8 +476,8 @@ test "a burn of 15 for 1.5 is off-procedure, and its step stays current" {
 }
 
 test "a step that was refused and then failed is done by hand, after two recovery commands" {
-  by_hand = "\x1bcam_power_on\r\r\x1bcam_capture_test_pattern\r\r"
-  _ = follow("CAM_CAPTURE_TEST_PATTERN", "{ctrl_n}\r\x1bmode_nominal\r\r{ctrl_n}\r{by_hand}")
+  by_hand = "{escape}cam_power_on\r\r{escape}cam_capture_test_pattern\r\r"
+  _ = follow("CAM_CAPTURE_TEST_PATTERN", "{ctrl_n}\r{escape}mode_nominal\r\r{ctrl_n}\r{by_hand}")
   expect debrief().filter(line => not line.starts_with("SENT")) == [
     "REFUSED CAM_CAPTURE_TEST_PATTERN: not allowed in safe mode, only in nominal/science",
     "DONE #1 MODE_NOMINAL: in nominal mode",
@@ -514,7 +509,7 @@ test "a wait ends by itself, and a frame that's sent during it doesn't count for
   // The session starts a little after the test does, once its files are open.
   Stdin.after(3050ms, "{ctrl_n}\r")
   Stdin.after(4050ms, "{ctrl_n}\r")
-  Stdin.after(6s, quit)
+  Stdin.after(6s, ctrl_q)
   (exit_code, _) = tasks.all(main, () => {
     _ = tasks.sleep(5s)
     expect logged("uplink.log").last() == "T+0:00:04 OFF-PROCEDURE #2 OBC_PING"
@@ -545,7 +540,7 @@ const sample_procedure: Str = embed "../procedures/first_image.txt"
 test "README.md's walk through the sample procedure downlinks an image" {
   use_procedure(sample_procedure)
   Stdin.after(1s, "{ctrl_n}\r{ctrl_n}")
-  Stdin.after(7s, "{ctrl_n}\r{ctrl_x}".repeat(2) + ctrl_n + "{ctrl_n}\r".repeat(8) + quit)
+  Stdin.after(7s, "{ctrl_n}\r{ctrl_x}".repeat(2) + ctrl_n + "{ctrl_n}\r".repeat(8) + ctrl_q)
   expect main() == 0
   expect debrief().has("DONE #10 COMM_DOWNLINK_IMAGES: 1 image sent")
   expect debrief().last() == "PROCEDURE ENDED: 14 done, 0 skipped, 0 left, 0 off-procedure"
@@ -565,7 +560,7 @@ test "a quiet link is pinged, but only with --keep-alive" {
   run_as_written()
   has_option = each(true, false)
   if has_option { use_keep_alive("2") }
-  Stdin.after(5s, quit)
+  Stdin.after(5s, ctrl_q)
   expect main() == 0
 
   pings: List<Str> = [
@@ -583,8 +578,8 @@ test "a quiet link is pinged, but only with --keep-alive" {
 test "a frame starts the count again, a refusal doesn't, and the form keeps its answer" {
   use_keep_alive("3")
   Stdin.after(2050ms, "mode_nominal\r\r")
-  Stdin.after(4050ms, "\x1bobc_set_watchdog\r9\r")
-  Stdin.after(6s, quit)
+  Stdin.after(4050ms, "{escape}obc_set_watchdog\r9\r")
+  Stdin.after(6s, ctrl_q)
   (exit_code, shown) = tasks.all(main, () => {
     _ = tasks.sleep(5500ms)
     screen()
@@ -598,7 +593,7 @@ test "a frame starts the count again, a refusal doesn't, and the form keeps its 
 test "a value is typed on both sides of a keep-alive" {
   use_keep_alive("2")
   Stdin.after(1s, "obc_set_watchdog\r6")
-  Stdin.after(3s, "0\r{quit}")
+  Stdin.after(3s, "0\r{ctrl_q}")
   expect main() == 0
   expect debrief()[2..4]
     == ["KEEP-ALIVE #1", "SENT #2 OBC_SET_WATCHDOG timeout=60 [eb9000020006010000003c284bacb1]"]
@@ -607,7 +602,7 @@ test "a value is typed on both sides of a keep-alive" {
 test "a keep-alive doesn't do a step of OBC_PING" {
   use_procedure("OBC_PING")
   use_keep_alive("2")
-  Stdin.after(3s, "{ctrl_n}\r{quit}")
+  Stdin.after(3s, "{ctrl_n}\r{ctrl_q}")
   expect main() == 0
   expect debrief() == [
     "SENT #1 OBC_PING [eb900001000100200a6df4]",
@@ -623,7 +618,7 @@ test "a keep-alive doesn't do a step of OBC_PING" {
 test "a keep-alive during a wait isn't off-procedure" {
   use_procedure("wait 3")
   use_keep_alive("2")
-  Stdin.after(5s, quit)
+  Stdin.after(5s, ctrl_q)
   expect main() == 0
   expect logged("uplink.log")[1..].filter(line => not line.contains("OBC_PING")) == [
     "T+0:00:02 KEEP-ALIVE #1",
@@ -637,7 +632,7 @@ test "one keep-alive goes out after a sleep, and setting the clock changes nothi
     with Clock = FakeClock.new(), Process = FakeProcess.new() {
   use_keep_alive("2")
   Clock.jump_after(500ms, each(0s, -1h, 1h))
-  Stdin.after(4s, quit)
+  Stdin.after(4s, ctrl_q)
   (exit_code, _) = tasks.all(main, () => {
     _ = tasks.sleep(1050ms)
     Process.time_asleep += 8s
@@ -651,7 +646,7 @@ test "a keep-alive is neither early nor a tenth of a second late, wherever the t
   use_keep_alive("1")
   sent_at = 500ms + each(0..10) * 11ms
   Stdin.after(sent_at, "obc_ping\r\r")
-  Stdin.after(2s, quit)
+  Stdin.after(2s, ctrl_q)
   (exit_code, _) = tasks.all(main, () => {
     _ = tasks.sleep(sent_at + 999ms)
     expect keep_alive_lines().is_empty()
@@ -667,13 +662,13 @@ test "a keep-alive waits for an arming to end, however it does" {
   use_keep_alive("2")
   (key, ending, ping) = each(
     (ctrl_x, "T+0:00:05 SENT #1 OBC_REBOOT", "T+0:00:07 KEEP-ALIVE #2"),
-    ("\x04", "T+0:00:05 DISARMED OBC_REBOOT: the operator disarmed it", "T+0:00:05 KEEP-ALIVE #1"),
+    (ctrl_d, "T+0:00:05 DISARMED OBC_REBOOT: the operator disarmed it", "T+0:00:05 KEEP-ALIVE #1"),
     ("", "T+0:00:11 DISARMED OBC_REBOOT: the window closed", "T+0:00:11 KEEP-ALIVE #1"),
   )
 
   Stdin.after(1500ms, "obc_reboot\r\r")
   if not key.is_empty() { Stdin.after(5500ms, key) }
-  Stdin.after(12s, quit)
+  Stdin.after(12s, ctrl_q)
   expect main() == 0 and logged("uplink.log")[1..3] == ["T+0:00:01 ARMED OBC_REBOOT", ending]
   expect keep_alive_lines()[0] == ping
 }
@@ -681,7 +676,7 @@ test "a keep-alive waits for an arming to end, however it does" {
 test "SECONDS may be 1 or 3600" {
   (seconds, count) = each(("1", 1), ("3600", 0))
   use_keep_alive(seconds)
-  Stdin.after(1500ms, quit)
+  Stdin.after(1500ms, ctrl_q)
   expect main() == 0 and keep_alive_lines().size == count
 }
 
@@ -722,7 +717,7 @@ test "a dictionary with no fit OBC_PING stops the console, but only with --keep-
 fn type_in_burst(keys: Str) -> Text {
   run_as_written()
   Stdin.after(500ms, keys)
-  Stdin.after(900ms, quit)
+  Stdin.after(900ms, ctrl_q)
   (exit_code, shown) = tasks.all(main, () => {
     _ = tasks.sleep(800ms)
     screen()
@@ -740,7 +735,7 @@ test "text that's typed in a form with no parameters is refused, and the form sa
 }
 
 test "the command goes out once it's opened afresh, and an arrow doesn't count as text" {
-  _ = type_in_burst("obc_report_health\rping\r\x1bobc_report_health\r\x1b[B\r")
+  _ = type_in_burst("obc_report_health\rping\r{escape}obc_report_health\r{down}\r")
   expect debrief() == [
     "REFUSED OBC_REPORT_HEALTH: {stray_text}",
     "SENT #1 OBC_REPORT_HEALTH [eb9000010002000b273e37]",
@@ -750,17 +745,17 @@ test "the command goes out once it's opened afresh, and an arrow doesn't count a
 
 // Esc, O, B is also how a terminal sends Down.
 test "a search whose Esc is lost or forgotten doesn't send the open form's command" {
-  _ = type_in_burst("obc_report_health\r{each("\x1b", "")}OBC_PING\r\r")
+  _ = type_in_burst("obc_report_health\r{each(escape, "")}OBC_PING\r\r")
   expect debrief() == List.filled(2, "REFUSED OBC_REPORT_HEALTH: {stray_text}")
 }
 
 test "nor does it arm or execute a hazardous one" {
-  _ = type_in_burst("deploy_antenna\r{each("\x1b", "")}OBC_REBOOT\r\r{ctrl_x}")
+  _ = type_in_burst("deploy_antenna\r{each(escape, "")}OBC_REBOOT\r\r{ctrl_x}")
   expect debrief() == List.filled(3, "REFUSED DEPLOY_ANTENNA: {stray_text}")
 }
 
 test "text that's typed after an arming stops its execution, and cancels it" {
-  _ = type_in_burst("deploy_antenna\r\rx{ctrl_x}\x1bdeploy_antenna\r\r{ctrl_x}")
+  _ = type_in_burst("deploy_antenna\r\rx{ctrl_x}{escape}deploy_antenna\r\r{ctrl_x}")
   expect debrief() == [
     "ARMED DEPLOY_ANTENNA",
     "DISARMED DEPLOY_ANTENNA: its execution was refused",
@@ -798,7 +793,7 @@ test "it also logs a battery that ran low meanwhile" {
   names = [
     "mode_nominal", "mode_science", "comm_transmitter_on", "cam_power_on", "thermal_heater_on",
   ]
-  stop_after_gap(names.map(name => "{name}\r\r\x1b").join(""), 120s)
+  stop_after_gap(names.map(name => "{name}\r\r{escape}").join(""), 120s)
   expect logged("uplink.log").last()
     == "T+0:02:00 ALERT the battery ran low at T+0:01:26, so the craft is in safe mode"
 }
@@ -815,7 +810,7 @@ test "an OBC_PING that has an effect stops the console, but only with --keep-ali
     io.save("team.txt", dictionary)
     Env.arguments = ["--dictionary", "team.txt"]
     use_keep_alive("1")
-    Stdin.after(1500ms, quit)
+    Stdin.after(1500ms, ctrl_q)
     expect main() == 1 and not io.exists("uplink.log")
     expect Log.lines
       == ["console: can't keep the link alive: OBC_PING has an effect other than report"]
@@ -826,7 +821,7 @@ test "an OBC_PING that only reports can keep the link alive" {
   io.save("team.txt", ping_dictionary("report"))
   Env.arguments = ["--dictionary", "team.txt"]
   use_keep_alive("1")
-  Stdin.after(1500ms, quit)
+  Stdin.after(1500ms, ctrl_q)
   expect main() == 0
   expect debrief()[1..] == ["DONE #1 OBC_PING: battery 80%, 120.0 g, 0 images", "KEEP-ALIVE #1"]
 }
@@ -835,7 +830,7 @@ test "the last message about an unsaved log has the file's name as it is" {
   Env.arguments = ["--log", "lim.log"]
   Fs.max_file_size = 1024
   run_as_written()
-  Stdin.after(500ms, "obc_ping\r" + "\r".repeat(16) + quit)
+  Stdin.after(500ms, "obc_ping\r" + "\r".repeat(16) + ctrl_q)
   expect main() == 1 and Stdout.out.ends_with("DONE #16 OBC_PING: acknowledged\n")
   expect Log.lines
     == [`console: can't save the end of the log, so it's printed above: "lim.log": it's too large`]
@@ -854,7 +849,7 @@ test "every message about a file has its name as it is, and so does the warning 
   Env.arguments = [option, path]
   Fs.max_file_size = 60
   Stdin.after(500ms, "obc_ping\r\r")
-  Stdin.after(900ms, quit)
+  Stdin.after(900ms, ctrl_q)
   (exit_code, shown) = tasks.all(main, () => {
     _ = tasks.sleep(800ms)
     screen()
@@ -883,7 +878,7 @@ test "with 18 places, it loads and the value goes out" {
 test "Ctrl-D after the window has closed does nothing, and only one Ctrl-X is told of the window" {
   run_as_written()
   Stdin.after(500ms, "obc_reboot\r\r")
-  Stdin.after(11_200ms, "\x04{ctrl_x}{ctrl_x}{quit}")
+  Stdin.after(11_200ms, "{ctrl_d}{ctrl_x}{ctrl_x}{ctrl_q}")
   expect main() == 0
   expect saved_lines() == [
     "T+0:00:00 ARMED OBC_REBOOT",
@@ -900,7 +895,7 @@ fn saved_lines() -> List<Text> {
 test "a command that was armed by hand during a wait does the step that follows" {
   use_procedure("wait 2\nOBC_REBOOT")
   Stdin.after(500ms, "obc_reboot\r\r")
-  Stdin.after(3200ms, ctrl_x + quit)
+  Stdin.after(3200ms, ctrl_x + ctrl_q)
   expect main() == 0
   expect saved_lines() == [
     "T+0:00:00 ARMED OBC_REBOOT",
@@ -918,7 +913,7 @@ test "a session that ends while it's suspended logs a wait, the battery and an a
   names = [
     "mode_nominal", "mode_science", "comm_transmitter_on", "cam_power_on", "thermal_heater_on",
   ]
-  stop_after_gap(names.map(name => "{name}\r\r\x1b").join("") + "obc_reboot\r\r", 120s)
+  stop_after_gap(names.map(name => "{name}\r\r{escape}").join("") + "obc_reboot\r\r", 120s)
   expect saved_lines().last_items(5) == [
     "T+0:00:00 ARMED OBC_REBOOT",
     "T+0:00:05 STEP 1 DONE wait 5",
@@ -932,7 +927,7 @@ test "stray text doesn't stop a keep-alive, and neither that nor a check clears 
   use_procedure("check mode safe\nOBC_PING")
   use_keep_alive("2")
   Stdin.after(500ms, "obc_ping\rx")
-  Stdin.after(3200ms, "{ctrl_n}\r{ctrl_n}\r{quit}")
+  Stdin.after(3200ms, "{ctrl_n}\r{ctrl_n}\r{ctrl_q}")
   expect main() == 0
   expect saved_lines() == [
     "T+0:00:02 SENT #1 OBC_PING [eb900001000100200a6df4]",

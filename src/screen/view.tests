@@ -2,15 +2,10 @@ import extra/tui
 import /src/dictionary/dictionary { Entry }
 import /src/dictionary/file
 import /src/mission/procedure_file
-
-const up = "\x1b[A"
-const down = "\x1b[B"
-const escape = "\x1b"
-const ctrl_d = "\x04"
-const ctrl_n = "\x0e"
-const ctrl_o = "\x0f"
-const ctrl_u = "\x15"
-const ctrl_x = "\x18"
+import ./keys {
+  backspace, ctrl_a, ctrl_d, ctrl_n, ctrl_o, ctrl_u, ctrl_x, down, escape, left, page_down, page_up,
+  up,
+}
 
 // The app on a screen of 80 by 24, with no terminal.
 type Operator { app: App, session: ui.Session, now: Duration = 0s }
@@ -241,8 +236,8 @@ test "the log follows its end, and Page Up goes back through it" {
   var operator = Operator.new()
   screen = operator.press("obc_ping\r" + "\r".repeat(20) + each("", escape + "a"))
   expect screen.contains("SENT #20 ") and not screen.contains("SENT #1 ")
-  expect operator.press("\x1b[5~".repeat(20)).contains("SENT #1 ")
-  expect operator.press("\x1b[6~".repeat(20)).contains("SENT #20 ")
+  expect operator.press(page_up.repeat(20)).contains("SENT #1 ")
+  expect operator.press(page_down.repeat(20)).contains("SENT #20 ")
 }
 
 test "no keys break the screen at any size, and only Ctrl-X fires" (
@@ -345,7 +340,7 @@ test "a field shows all that's in it, or else a mark" (name_width: Width, typed_
   // It may have been longer a moment ago.
   extra = each(0, 30)
   _ = operator.press("\r{typed}{"8".repeat(extra)}")
-  screen = operator.press("\x7f".repeat(extra))
+  screen = operator.press(backspace.repeat(extra))
   row = screen.lines().first_where(line => line.starts_with("│n")) else panic("there's no field")
 
   // No value needs more than this.
@@ -433,7 +428,7 @@ test "a long step wraps, and Page Up still misses no line of the shorter log" {
   var seen = operator.press("ping\r" + "\r".repeat(9))
   expect seen.contains("{ending}\n Next: the end")
 
-  for _ in 0..20 { seen.add(operator.press("\x1b[5~")) }
+  for _ in 0..20 { seen.add(operator.press(page_up)) }
   for record in operator.app.mission.log {
     expect record.event.line().split('[').all(part => seen.contains(part))
   }
@@ -449,7 +444,7 @@ test "Ctrl-N opens the step's form in place of any other, with the cursor after 
       "obc_set_watchdog\r9\r",
       "cam_set_window\r1\r2\r3\r4",
       "{ctrl_n}{up}5",
-      "{ctrl_n}\x01",
+      "{ctrl_n}{ctrl_a}",
     )
   )
 
@@ -519,8 +514,6 @@ test "a keep-alive shows in the log and among the results" {
   expect screen.contains("│#1 OBC_PING") and screen.contains("│ ✓ acknowledged")
 }
 
-const left = "\x1b[D"
-
 test "keep-alives leave the search, the form, the cursor and the arming as they were" {
   (first_keys, last_keys) = each(
     ("mode{down}{down}{left}", "\r\r"),
@@ -556,7 +549,7 @@ fn log_rows(screen: Str) -> List<Text> {
 test "a keep-alive doesn't move a log that's been scrolled back" {
   var operator = keeping_alive()
   _ = operator.press("obc_ping\r" + "\r".repeat(20))
-  before = log_rows(operator.press("\x1b[5~".repeat(3)))
+  before = log_rows(operator.press(page_up.repeat(3)))
   expect before.any(row => row.contains("SENT")) and log_rows(operator.wait(1s)) == before
   expect operator.has_logged("KEEP-ALIVE #21")
 }
