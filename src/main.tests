@@ -16,24 +16,103 @@ with Env = FakeEnv.new(),
   Stdout, Console = FakeStdout.new(),
   Terminal = FakeTerminal.new()
 
-test "Ctrl-Q quits, and the terminal is put back" {
-  // If the key were lost, the program would rightly keep running.
+// Each `use_` function adds to the options of the session that's run next.
+fn use_option(name: Str, value: Str) { Env.arguments += [name, value] }
+
+fn use_keep_alive(seconds: Str) { use_option("--keep-alive", seconds) }
+
+fn use_dictionary(dictionary: Str) {
+  io.save("team.txt", dictionary)
+  use_option("--dictionary", "team.txt")
+}
+
+fn use_procedure(procedure: Str) {
+  io.save("steps.txt", procedure)
+  use_option("--procedure", "steps.txt")
+}
+
+// Runs a session, and returns its exit code. Its input is never damaged, since the program would
+// rightly keep running if the key or the signal that ends it were lost.
+fn run_console() -> u8 {
   run_as_written()
+  main()
+}
+
+// Runs a session, and also returns what the screen showed at this time.
+fn run_and_look(time: Duration) -> (u8, Text) {
+  tasks.all(run_console, () => {
+    _ = tasks.sleep(time)
+    screen()
+  })
+}
+
+// Runs a session in which, at this time, `gap` passes with no tick, as in a sleep or a suspend.
+// test/suspend.py does that with a real Ctrl-Z.
+fn run_with_gap(time: Duration, gap: Duration) -> u8 {
+  (exit_code, _) = tasks.all(run_console, () => {
+    _ = tasks.sleep(time)
+    Process.time_asleep += gap
+  })
+
+  exit_code
+}
+
+// Runs a session of less than a second, with the keys in one burst. Returns its last screen.
+fn rehearse(keys: Str) -> Text {
+  Stdin.after(500ms, keys)
+  Stdin.after(900ms, ctrl_q)
+  (exit_code, shown) = run_and_look(800ms)
+  expect exit_code == 0 and logged().all(line => line.starts_with("T+0:00:00 "))
+  shown
+}
+
+// Checks that the console stops with just this message, before it writes to the log.
+fn expect_no_start(message: Str, exit_code: u8 = 1) {
+  Stdin.after(1s, ctrl_q)
+  expect run_console() == exit_code and Log.lines == ["console: {message}"]
+  expect not io.exists("uplink.log")
+}
+
+fn stop_in_each_way(time: Duration) {
+  match each("Ctrl-Q", "Ctrl-C", "SIGTERM") {
+    "Ctrl-Q" => Stdin.after(time, ctrl_q)
+    "Ctrl-C" => Stdin.after(time, ctrl_c)
+    else => Signals.after(time, :term)
+  }
+}
+
+// Returns the text that the terminal shows at this moment.
+fn screen() -> Text {
+  var pane = tui.Pane.new(80, 24, 0)
+  _ = pane.push(Stdout.out)
+  pane.frame(0).text()
+}
+
+// Returns the session's lines in the log, after the one that starts it. `before` is what the file
+// held already.
+fn logged(path: Path = "uplink.log", before: Str = "") -> List<Text> {
+  text = io.read_text(path)
+  expect text.starts_with("{before}Session started at ")
+  text[before.size..].lines()[1..].map(line => copy line)
+}
+
+// Returns the same lines without their times.
+fn debrief() -> List<Text> { logged().map(line => copy line["T+0:00:00 ".size..]) }
+
+test "Ctrl-Q quits, and the terminal is put back" {
   Stdin.after(2s, ctrl_q)
-  expect main() == 0 and Terminal.mode is :normal
+  expect run_console() == 0 and Terminal.mode is :normal
   expect Stdout.out.contains("OBC_PING")
 }
 
 test "Ctrl-C isn't a success" {
-  run_as_written()
   Stdin.after(1s, ctrl_c)
-  expect main() == 130
+  expect run_console() == 130
 }
 
 test "the terminal is put back after SIGTERM" {
-  run_as_written()  // If the signal were lost, the program would rightly keep running.
   Signals.after(1s, :term)
-  _ = main()
+  _ = run_console()
   expect Terminal.mode is :normal and Signals.exit_signal == :term
 }
 
@@ -42,22 +121,13 @@ test "it says so if there's no terminal" {
   expect main() == 1 and Log.lines.any(line => line.contains("can't use the terminal"))
 }
 
-// Returns the log file's lines, without their frames' bytes.
-fn logged(path: Path) -> List<Text> {
-  io.read_text(path).lines().map(line => copy line.cut_text(" [").0)
-}
-
 test "the log is saved, after that of an earlier session" {
-  run_as_written()
   io.save("uplink.log", "earlier\n")
   Stdin.after(1500ms, "obc_ping\r\r{escape}obc_reboot\r\r")
-  Stdin.after(12500ms, "{ctrl_x}{ctrl_q}")
-  expect main() == 0
-
-  lines = logged("uplink.log")
-  expect lines[0] == "earlier" and lines[1].starts_with("Session started at ")
-  expect lines[2..] == [
-    "T+0:00:01 SENT #1 OBC_PING",
+  Stdin.after(12500ms, ctrl_x + ctrl_q)
+  expect run_console() == 0
+  expect logged(before: "earlier\n") == [
+    "T+0:00:01 SENT #1 OBC_PING [eb900001000100200a6df4]",
     "T+0:00:01 DONE #1 OBC_PING: acknowledged",
     "T+0:00:01 ARMED OBC_REBOOT",
     "T+0:00:11 DISARMED OBC_REBOOT: the window closed",
@@ -67,7 +137,6 @@ test "the log is saved, after that of an earlier session" {
 
 test "setting the computer's clock neither stretches the window nor cuts it short"
     with Clock = FakeClock.new(), Process = FakeProcess.new() {
-  run_as_written()
   Stdin.after(1050ms, "obc_reboot\r\r")
   Clock.jump_after(5s, each(-1h, -3s, 3s, 1h))
   (time, last_line) = each(
@@ -75,12 +144,11 @@ test "setting the computer's clock neither stretches the window nor cuts it shor
     (11_060ms, "T+0:00:11 REFUSED OBC_REBOOT: the 10s arming window has closed"),
   )
 
-  Stdin.after(time, "{ctrl_x}{ctrl_q}")
-  expect main() == 0 and logged("uplink.log").last() == last_line
+  Stdin.after(time, ctrl_x + ctrl_q)
+  expect run_console() == 0 and logged().last() == last_line
 }
 
 test "the time that the computer spends asleep counts toward the window" {
-  run_as_written()
   (nap, last_line) = each(
     (7900ms, "T+0:00:10 DONE #1 OBC_REBOOT: restarted in safe mode"),
     (8100ms, "T+0:00:11 REFUSED OBC_REBOOT: the 10s arming window has closed"),
@@ -88,22 +156,16 @@ test "the time that the computer spends asleep counts toward the window" {
   )
 
   Stdin.after(1050ms, "obc_reboot\r\r")
-  Stdin.after(3050ms, "{ctrl_x}{ctrl_q}")
-  (exit_code, _) = tasks.all(main, () => {
-    _ = tasks.sleep(2s)
-    Process.time_asleep += nap
-  })
-
-  expect exit_code == 0 and logged("uplink.log").last() == last_line
+  Stdin.after(3050ms, ctrl_x + ctrl_q)
+  expect run_with_gap(2s, nap) == 0 and logged().last() == last_line
 }
 
 test "a team's own dictionary replaces the built-in one" {
-  run_as_written()
-  io.save("team.txt", "0x7 | WAVE | any | | Say hello\n")
-  Env.arguments = ["--dictionary", "team.txt", "--log", "team.log"]
+  use_dictionary("0x7 | WAVE | any | | Say hello\n")
+  use_option("--log", "team.log")
   Stdin.after(500ms, "\r\r{ctrl_q}")
-  expect main() == 0 and not Stdout.out.contains("OBC_PING")
-  expect logged("team.log")[1] == "T+0:00:00 SENT #1 WAVE"
+  expect run_console() == 0 and not Stdout.out.contains("OBC_PING")
+  expect logged("team.log")[0] == "T+0:00:00 SENT #1 WAVE [eb9000010007007650ca72]"
 }
 
 test "it doesn't start without a valid dictionary and a log" {
@@ -122,25 +184,16 @@ test "it doesn't start without a valid dictionary and a log" {
 }
 
 test "what a full disk can't take is shown as a warning, and printed at the end" {
-  run_as_written()
   Fs.free_bytes = 60
   Stdin.after(1s, "obc_ping\r\r")
   Stdin.after(5s, ctrl_q)
-  expect main() == 1 and Stdout.out.contains("The log isn't being saved")
+  expect run_console() == 1 and Stdout.out.contains("The log isn't being saved")
   expect Stdout.out.ends_with("DONE #1 OBC_PING: acknowledged\n")
 }
 
-// Returns the text that the terminal shows at this moment.
-fn screen() -> Text {
-  var pane = tui.Pane.new(80, 24, 0)
-  _ = pane.push(Stdout.out)
-  pane.frame(0).text()
-}
-
 test "each time that saving fails, it catches up within a second of there being room" {
-  run_as_written()
   outage = each(2200ms, 3200ms)
-  (exit_code, _) = tasks.all(main, () => {
+  (exit_code, _) = tasks.all(run_console, () => {
     _ = tasks.sleep(100ms)
     Stdin.after(0s, "obc_ping\r")
     for sequence in 1..=2 {
@@ -148,13 +201,13 @@ test "each time that saving fails, it catches up within a second of there being 
       Stdin.after(100ms, "\r")
       _ = tasks.sleep(outage)
       expect screen().contains("The log isn't being saved")
-      expect logged("uplink.log").size == 2 * sequence - 1
+      expect logged().size == 2 * sequence - 2
 
       Fs.free_bytes = 1000
       _ = tasks.sleep(1s)
       expect not screen().contains("The log isn't being saved")
-      expect logged("uplink.log").size == 2 * sequence + 1
-      expect logged("uplink.log")[2 * sequence - 1].ends_with("SENT #{sequence} OBC_PING")
+      expect logged().size == 2 * sequence
+      expect debrief()[2 * sequence - 2].starts_with("SENT #{sequence} OBC_PING [")
     }
 
     Stdin.after(0s, ctrl_q)
@@ -163,74 +216,44 @@ test "each time that saving fails, it catches up within a second of there being 
   expect exit_code == 0
 }
 
-fn stop_in_each_way(time: Duration) {
-  match each("Ctrl-Q", "Ctrl-C", "SIGTERM") {
-    "Ctrl-Q" => Stdin.after(time, ctrl_q)
-    "Ctrl-C" => Stdin.after(time, ctrl_c)
-    else => Signals.after(time, :term)
-  }
-}
-
 test "the log says that an arming ended with its session, however the program is stopped" {
-  run_as_written()
   Stdin.after(1200ms, "obc_reboot\r\r")
   stop_in_each_way(3500ms)
-  _ = main()
-  expect logged("uplink.log")[1..]
+  _ = run_console()
+  expect logged()
     == ["T+0:00:01 ARMED OBC_REBOOT", "T+0:00:03 DISARMED OBC_REBOOT: the session ended"]
 }
 
 test "what's unsaved is tried once more, however the program is stopped" {
-  run_as_written()
   Stdin.after(1200ms, "obc_ping\r\r")
   stop_in_each_way(1500ms)
 
   // The room comes back too late for a retry.
   Fs.free_bytes = 60
-  _ = tasks.all(main, () => {
+  _ = tasks.all(run_console, () => {
     _ = tasks.sleep(1400ms)
-    expect logged("uplink.log").size == 1
+    expect logged().is_empty()
     Fs.free_bytes = 1000
   })
 
-  expect logged("uplink.log")[1..]
-    == ["T+0:00:01 SENT #1 OBC_PING", "T+0:00:01 DONE #1 OBC_PING: acknowledged"]
+  expect logged() == [
+    "T+0:00:01 SENT #1 OBC_PING [eb900001000100200a6df4]",
+    "T+0:00:01 DONE #1 OBC_PING: acknowledged",
+  ]
 }
 
 test "while another program holds the log's lock, Ctrl-X still fires within the window" {
-  run_as_written()
   Stdin.after(1s, "obc_reboot\r\r")
   Stdin.after(10_500ms, ctrl_x)
   Stdin.after(15s, ctrl_q)
-  (exit_code, _) = tasks.all(main, () => {
+  (exit_code, _) = tasks.all(run_console, () => {
     _ = tasks.sleep(500ms)
     _lock = io.lock("uplink.log")
     _ = tasks.sleep(13s)
   })
 
   expect exit_code == 0
-  expect logged("uplink.log").last() == "T+0:00:10 DONE #1 OBC_REBOOT: restarted in safe mode"
-}
-
-// Checks that the console won't start with this dictionary, and names this line and reason.
-fn expect_refusal(dictionary: Str, number: Int, reason: Str) {
-  run_as_written()
-  io.save("team.txt", dictionary)
-  Env.arguments = ["--dictionary", "team.txt"]
-  Stdin.after(1s, ctrl_q)
-  expect main() == 1
-  expect Log.lines == ["console: line {number} of the dictionary: {reason}"]
-}
-
-// Types the keys in a session with this dictionary. Returns what's logged, without the times.
-fn rehearse(dictionary: Str, keys: Str) -> List<Text> {
-  run_as_written()
-  io.save("team.txt", dictionary)
-  Env.arguments = ["--dictionary", "team.txt"]
-  Stdin.after(500ms, keys)
-  Stdin.after(900ms, ctrl_q)
-  expect main() == 0
-  io.read_text("uplink.log").lines()[1..].map(line => copy line.trim_prefix("T+0:00:00 "))
+  expect logged().last() == "T+0:00:10 DONE #1 OBC_REBOOT: restarted in safe mode"
 }
 
 fn fire_dictionary(flags: Str) -> Text {
@@ -245,9 +268,15 @@ fn boom_dictionary(flags: Str) -> Text {
     """
 }
 
+// Checks that the console won't start with this dictionary, and names this line and reason.
+fn expect_mistake(dictionary: Str, number: Int, reason: Str) {
+  use_dictionary(dictionary)
+  expect_no_start("line {number} of the dictionary: {reason}")
+}
+
 test "it doesn't start if a burn or a deployment isn't hazardous, even a retired one" {
   dictionary = each(fire_dictionary(""), boom_dictionary(""), boom_dictionary("retired"))
-  expect_refusal(dictionary, 3, "a command that burns or deploys must be hazardous")
+  expect_mistake(dictionary, 3, "a command that burns or deploys must be hazardous")
 }
 
 test "a team's hazardous burn is only armed by Enter, and fires at Ctrl-X" {
@@ -256,21 +285,27 @@ test "a team's hazardous burn is only armed by Enter, and fires at Ctrl-X" {
     (ctrl_x, "SENT #1 FIRE duration=1.5 [eb9000010301010000000f35f9e061]"),
   )
 
-  expect rehearse(fire_dictionary("hazardous"), "\r1.5\r{key}")[..2]
-    == ["ARMED FIRE duration=1.5", outcome]
+  use_dictionary(fire_dictionary("hazardous"))
+  _ = rehearse("\r1.5\r{key}")
+  expect debrief()[..2] == ["ARMED FIRE duration=1.5", outcome]
 }
 
 test "a deployment that's hazardous and retired loads, and isn't offered" {
-  expect rehearse(boom_dictionary("hazardous retired"), "").is_empty()
+  use_dictionary(boom_dictionary("hazardous retired"))
+  _ = rehearse("")
+  expect debrief().is_empty()
   expect Stdout.out.contains("PING") and not Stdout.out.contains("BOOM")
 }
 
 test "a reboot that isn't marked hazardous needs no arming" {
-  expect rehearse("0x0003 | REBOOT | any | | Restart\n  does reboot\n", "\r\r")
+  use_dictionary("0x0003 | REBOOT | any | | Restart\n  does reboot\n")
+  _ = rehearse("\r\r")
+  expect debrief()
     == ["SENT #1 REBOOT [eb900001000300123c0f76]", "DONE #1 REBOOT: restarted in safe mode"]
 }
 
 const builtin_text: Str = embed "dictionary/commands.txt"
+
 const commented_out = "the heading above this line is commented out"
 
 // Returns the built-in dictionary, with these lines commented out.
@@ -285,7 +320,7 @@ fn builtin_without(numbers: [Int]) -> Text {
 
 test "it doesn't start if an effect is left under a heading that's commented out" {
   expect builtin_text.lines()[212].contains("| EPS_HARD_RESET |")
-  expect_refusal(builtin_without([213]), 214, commented_out)
+  expect_mistake(builtin_without([213]), 214, commented_out)
 }
 
 test "nor if a parameter is, whether or not the comment is indented" {
@@ -297,12 +332,13 @@ test "nor if a parameter is, whether or not the comment is indented" {
       level int 0..5
     """
 
-  expect_refusal(dictionary, 5, commented_out)
+  expect_mistake(dictionary, 5, commented_out)
 }
 
 test "a command that's commented out whole isn't offered, and the one above it is unchanged" {
-  lines = rehearse(builtin_without([213, 214]), "eps_hard_reset\r\r{ctrl_u}eps_balance_cells\r\r")
-  expect lines.size == 2 and lines[1] == "DONE #1 EPS_BALANCE_CELLS: acknowledged"
+  use_dictionary(builtin_without([213, 214]))
+  _ = rehearse("eps_hard_reset\r\r{ctrl_u}eps_balance_cells\r\r")
+  expect debrief().size == 2 and debrief()[1] == "DONE #1 EPS_BALANCE_CELLS: acknowledged"
 }
 
 test "commands go out as written around one that's commented out, and a comment with three bars" {
@@ -315,7 +351,9 @@ test "commands go out as written around one that's commented out, and a comment 
       rate int 0..9 1/s
     """
 
-  expect rehearse(dictionary, "ping\r\r{escape}set_rate\r3\r") == [
+  use_dictionary(dictionary)
+  _ = rehearse("ping\r\r{escape}set_rate\r3\r")
+  expect debrief() == [
     "SENT #1 PING [eb900001000100200a6df4]",
     "DONE #1 PING: acknowledged",
     "SENT #2 SET_RATE rate=3 [eb90000200030100000003cee0103f]",
@@ -327,19 +365,13 @@ fn climb_dictionary(range: Str) -> Text { "0x0001 | GO | any | | Climb\n  alt in
 
 test "it doesn't start if a bound has a space in it" {
   reason = "a bound can't have a space in it, and a unit can't begin with a number on its own"
-  expect_refusal(climb_dictionary("0..1 000"), 2, reason)
+  expect_mistake(climb_dictionary("0..1 000"), 2, reason)
 }
 
 test "without the space, a value within that bound goes out" {
-  expect rehearse(climb_dictionary("0..1000"), "\r500\r")[0]
-    == "SENT #1 GO alt=500 [eb900001000101000001f43765e029]"
-}
-
-// The next session will follow this procedure.
-fn use_procedure(procedure: Str) {
-  run_as_written()
-  io.save("steps.txt", procedure)
-  Env.arguments = ["--procedure", "steps.txt"]
+  use_dictionary(climb_dictionary("0..1000"))
+  _ = rehearse("\r500\r")
+  expect debrief()[0] == "SENT #1 GO alt=500 [eb900001000101000001f43765e029]"
 }
 
 test "a mistake in a procedure stops the console, before it writes to the log" {
@@ -360,14 +392,13 @@ test "a mistake in a procedure stops the console, before it writes to the log" {
   )
 
   use_procedure("# Wake up\nOBC_PING\n{line}\n")
-  expect main() == 1 and Log.lines == ["console: line 3 of the procedure: {reason}"]
-  expect not io.exists("uplink.log")
+  expect_no_start("line 3 of the procedure: {reason}")
 }
 
 test "it doesn't start if the procedure is unreadable, has no steps or is the log" {
   io.save("empty.txt", "# Nothing yet\n\n")
   io.save("binary.txt", [0xff])
-  io.save("team.txt", "0x7 | WAVE | any | | Say hello\n")
+  io.save("no_ping.txt", "0x7 | WAVE | any | | Say hello\n")
   io.save("uplink.log", "OBC_PING\n")
   (arguments, message) = each(
     ("missing.txt", "can't read the procedure"),
@@ -375,7 +406,7 @@ test "it doesn't start if the procedure is unreadable, has no steps or is the lo
     ("empty.txt", "the procedure has no steps"),
     ("uplink.log", "the log and the procedure are the same file"),
     ("uplink.log --log ./uplink.log", "the log and the procedure are the same file"),
-    ("uplink.log --log a.log --dictionary team.txt", "OBC_PING isn't in the dictionary"),
+    ("uplink.log --log a.log --dictionary no_ping.txt", "OBC_PING isn't in the dictionary"),
   )
 
   Env.arguments = "--procedure {arguments}".words().map(word => copy word)
@@ -389,8 +420,8 @@ test "the log gets the procedure's counts, however the program is stopped" {
 
   // No tick comes between the wait's end and the session's.
   stop_in_each_way(3250ms)
-  _ = main()
-  expect logged("uplink.log")[3..] == [
+  _ = run_console()
+  expect logged()[2..] == [
     "T+0:00:01 STEP 1 DONE OBC_PING",
     "T+0:00:03 STEP 2 DONE wait 2",
     "T+0:00:03 PROCEDURE ENDED: 2 done, 0 skipped, 1 left, 0 off-procedure",
@@ -402,47 +433,25 @@ test "a wait goes by the arming window's clock"
   use_procedure("wait 60\nwait 60")
   Clock.jump_after(1s, each(-1h, 1h))
   Stdin.after(5500ms, ctrl_q)
-  (exit_code, _) = tasks.all(main, () => {
-    _ = tasks.sleep(2s)
-    Process.time_asleep += 100s
-  })
-
-  expect exit_code == 0
-    and logged("uplink.log")[1..] == [
+  expect run_with_gap(2s, 100s) == 0
+    and logged() == [
       "T+0:01:00 STEP 1 DONE wait 60",
       "T+0:01:45 PROCEDURE ENDED: 1 done, 0 skipped, 1 left, 0 off-procedure",
     ]
 }
 
-// Follows the procedure with these keys, and returns the screen just before quitting.
-fn follow(procedure: Str, keys: Str) -> Text {
-  use_procedure(procedure)
-  Stdin.after(500ms, keys)
-  Stdin.after(900ms, ctrl_q)
-  (exit_code, shown) = tasks.all(main, () => {
-    _ = tasks.sleep(800ms)
-    screen()
-  })
-
-  expect exit_code == 0
-  shown
-}
-
-// Returns the session's lines in the log, without their times.
-fn debrief() -> List<Text> {
-  io.read_text("uplink.log").lines()[1..].map(line => copy line["T+0:00:00 ".size..])
-}
-
 const wake_up = "# Wake up\nOBC_PING\n\ncheck mode safe\n"
 
 test "Ctrl-N alone sends nothing and logs nothing" {
-  expect follow(wake_up, ctrl_n).contains("Step 1 of 2  OBC_PING")
+  use_procedure(wake_up)
+  expect rehearse(ctrl_n).contains("Step 1 of 2  OBC_PING")
   expect debrief() == ["PROCEDURE ENDED: 0 done, 0 skipped, 2 left, 0 off-procedure"]
 }
 
 test "after the last step, no frame is off-procedure, and the counts aren't logged again" {
   counts = "PROCEDURE ENDED: 2 done, 0 skipped, 0 left, 0 off-procedure"
-  expect follow(wake_up, "{ctrl_n}\r{ctrl_n}\r").contains(counts)
+  use_procedure(wake_up)
+  expect rehearse("{ctrl_n}\r{ctrl_n}\r").contains(counts)
   expect debrief() == [
     "SENT #1 OBC_PING [eb900001000100200a6df4]",
     "DONE #1 OBC_PING: acknowledged",
@@ -455,12 +464,9 @@ test "after the last step, no frame is off-procedure, and the counts aren't logg
 }
 
 test "a burn of 15 for 1.5 is off-procedure, and its step stays current" {
-  procedure = "MODE_NOMINAL\nMODE_MANEUVER\nPROP_FIRE_THRUSTER nozzle=AFT duration=1.50\n"
+  use_procedure("MODE_NOMINAL\nMODE_MANEUVER\nPROP_FIRE_THRUSTER nozzle=AFT duration=1.50\n")
   wrong_burn = "{up}{ctrl_u}15\r\r{ctrl_x}"
-  _ = follow(
-    procedure,
-    "{ctrl_n}\r{ctrl_n}\r{ctrl_n}{ctrl_x}{wrong_burn}{ctrl_n}\r{ctrl_n}{ctrl_x}",
-  )
+  _ = rehearse("{ctrl_n}\r{ctrl_n}\r{ctrl_n}{ctrl_x}{wrong_burn}{ctrl_n}\r{ctrl_n}{ctrl_x}")
   expect debrief()[6..] == [
     "REFUSED PROP_FIRE_THRUSTER duration=1.5 nozzle=aft: it's hazardous, and isn't armed",
     "ARMED PROP_FIRE_THRUSTER duration=15.0 nozzle=aft",
@@ -477,7 +483,8 @@ test "a burn of 15 for 1.5 is off-procedure, and its step stays current" {
 
 test "a step that was refused and then failed is done by hand, after two recovery commands" {
   by_hand = "{escape}cam_power_on\r\r{escape}cam_capture_test_pattern\r\r"
-  _ = follow("CAM_CAPTURE_TEST_PATTERN", "{ctrl_n}\r{escape}mode_nominal\r\r{ctrl_n}\r{by_hand}")
+  use_procedure("CAM_CAPTURE_TEST_PATTERN")
+  _ = rehearse("{ctrl_n}\r{escape}mode_nominal\r\r{ctrl_n}\r{by_hand}")
   expect debrief().filter(line => not line.starts_with("SENT")) == [
     "REFUSED CAM_CAPTURE_TEST_PATTERN: not allowed in safe mode, only in nominal/science",
     "DONE #1 MODE_NOMINAL: in nominal mode",
@@ -492,8 +499,8 @@ test "a step that was refused and then failed is done by hand, after two recover
 }
 
 test "a check that isn't met stays current, until it's skipped" {
-  procedure = "check battery 80\ncheck battery 81\ncheck mode nominal\nOBC_PING\n"
-  _ = follow(procedure, ctrl_n + ctrl_n + ctrl_o + ctrl_n)
+  use_procedure("check battery 80\ncheck battery 81\ncheck mode nominal\nOBC_PING\n")
+  _ = rehearse(ctrl_n + ctrl_n + ctrl_o + ctrl_n)
   expect debrief() == [
     "STEP 1 DONE check battery 80",
     "STEP 2 NOT MET check battery 81: the battery is at 80%",
@@ -510,12 +517,12 @@ test "a wait ends by itself, and a frame that's sent during it doesn't count for
   Stdin.after(3050ms, "{ctrl_n}\r")
   Stdin.after(4050ms, "{ctrl_n}\r")
   Stdin.after(6s, ctrl_q)
-  (exit_code, _) = tasks.all(main, () => {
+  (exit_code, _) = tasks.all(run_console, () => {
     _ = tasks.sleep(5s)
-    expect logged("uplink.log").last() == "T+0:00:04 OFF-PROCEDURE #2 OBC_PING"
+    expect logged().last() == "T+0:00:04 OFF-PROCEDURE #2 OBC_PING"
 
     _ = tasks.sleep(200ms)
-    expect logged("uplink.log").last() == "T+0:00:05 STEP 2 DONE wait 2"
+    expect logged().last() == "T+0:00:05 STEP 2 DONE wait 2"
     expect screen().contains("Step 3 of 3  OBC_PING")
   })
 
@@ -524,7 +531,8 @@ test "a wait ends by itself, and a frame that's sent during it doesn't count for
 }
 
 test "skipping a step disarms it, so that it can't be executed as the next" {
-  shown = follow("DEPLOY_ANTENNA\nDEPLOY_ANTENNA\n", "{ctrl_n}\r{ctrl_o}{ctrl_x}")
+  use_procedure("DEPLOY_ANTENNA\nDEPLOY_ANTENNA\n")
+  shown = rehearse("{ctrl_n}\r{ctrl_o}{ctrl_x}")
   expect shown.contains("Step 2 of 2")
     and debrief() == [
       "ARMED DEPLOY_ANTENNA",
@@ -541,29 +549,20 @@ test "README.md's walk through the sample procedure downlinks an image" {
   use_procedure(sample_procedure)
   Stdin.after(1s, "{ctrl_n}\r{ctrl_n}")
   Stdin.after(7s, "{ctrl_n}\r{ctrl_x}".repeat(2) + ctrl_n + "{ctrl_n}\r".repeat(8) + ctrl_q)
-  expect main() == 0
+  expect run_console() == 0
   expect debrief().has("DONE #10 COMM_DOWNLINK_IMAGES: 1 image sent")
   expect debrief().last() == "PROCEDURE ENDED: 14 done, 0 skipped, 0 left, 0 off-procedure"
 }
 
-// The next session will have this --keep-alive, beside any options that are already set.
-fn use_keep_alive(seconds: Str) {
-  run_as_written()
-  Env.arguments += ["--keep-alive", seconds]
-}
-
-fn keep_alive_lines() -> List<Text> {
-  logged("uplink.log").filter(line => line.contains("KEEP-ALIVE"))
-}
+fn keep_alive_lines() -> List<Text> { logged().filter(line => line.contains("KEEP-ALIVE")) }
 
 test "a quiet link is pinged, but only with --keep-alive" {
-  run_as_written()
   has_option = each(true, false)
   if has_option { use_keep_alive("2") }
   Stdin.after(5s, ctrl_q)
-  expect main() == 0
+  expect run_console() == 0
 
-  pings: List<Str> = [
+  pings: List<Text> = [
     "T+0:00:02 SENT #1 OBC_PING [eb900001000100200a6df4]",
     "T+0:00:02 DONE #1 OBC_PING: acknowledged",
     "T+0:00:02 KEEP-ALIVE #1",
@@ -572,7 +571,7 @@ test "a quiet link is pinged, but only with --keep-alive" {
     "T+0:00:04 KEEP-ALIVE #2",
   ]
 
-  expect io.read_text("uplink.log").lines()[1..] == if has_option { pings } else { [] }
+  expect logged() == if has_option { pings } else { [] }
 }
 
 test "a frame starts the count again, a refusal doesn't, and the form keeps its answer" {
@@ -580,10 +579,7 @@ test "a frame starts the count again, a refusal doesn't, and the form keeps its 
   Stdin.after(2050ms, "mode_nominal\r\r")
   Stdin.after(4050ms, "{escape}obc_set_watchdog\r9\r")
   Stdin.after(6s, ctrl_q)
-  (exit_code, shown) = tasks.all(main, () => {
-    _ = tasks.sleep(5500ms)
-    screen()
-  })
+  (exit_code, shown) = run_and_look(5500ms)
 
   expect exit_code == 0 and keep_alive_lines() == ["T+0:00:05 KEEP-ALIVE #2"]
   expect shown.contains("KEEP-ALIVE #2")
@@ -594,7 +590,7 @@ test "a value is typed on both sides of a keep-alive" {
   use_keep_alive("2")
   Stdin.after(1s, "obc_set_watchdog\r6")
   Stdin.after(3s, "0\r{ctrl_q}")
-  expect main() == 0
+  expect run_console() == 0
   expect debrief()[2..4]
     == ["KEEP-ALIVE #1", "SENT #2 OBC_SET_WATCHDOG timeout=60 [eb9000020006010000003c284bacb1]"]
 }
@@ -603,7 +599,7 @@ test "a keep-alive doesn't do a step of OBC_PING" {
   use_procedure("OBC_PING")
   use_keep_alive("2")
   Stdin.after(3s, "{ctrl_n}\r{ctrl_q}")
-  expect main() == 0
+  expect run_console() == 0
   expect debrief() == [
     "SENT #1 OBC_PING [eb900001000100200a6df4]",
     "DONE #1 OBC_PING: acknowledged",
@@ -619,8 +615,8 @@ test "a keep-alive during a wait isn't off-procedure" {
   use_procedure("wait 3")
   use_keep_alive("2")
   Stdin.after(5s, ctrl_q)
-  expect main() == 0
-  expect logged("uplink.log")[1..].filter(line => not line.contains("OBC_PING")) == [
+  expect run_console() == 0
+  expect logged().filter(line => not line.contains("OBC_PING")) == [
     "T+0:00:02 KEEP-ALIVE #1",
     "T+0:00:03 STEP 1 DONE wait 3",
     "T+0:00:03 PROCEDURE ENDED: 1 done, 0 skipped, 0 left, 0 off-procedure",
@@ -633,12 +629,7 @@ test "one keep-alive goes out after a sleep, and setting the clock changes nothi
   use_keep_alive("2")
   Clock.jump_after(500ms, each(0s, -1h, 1h))
   Stdin.after(4s, ctrl_q)
-  (exit_code, _) = tasks.all(main, () => {
-    _ = tasks.sleep(1050ms)
-    Process.time_asleep += 8s
-  })
-
-  expect exit_code == 0
+  expect run_with_gap(1050ms, 8s) == 0
   expect keep_alive_lines() == ["T+0:00:09 KEEP-ALIVE #1", "T+0:00:11 KEEP-ALIVE #2"]
 }
 
@@ -647,7 +638,7 @@ test "a keep-alive is neither early nor a tenth of a second late, wherever the t
   sent_at = 500ms + each(0..10) * 11ms
   Stdin.after(sent_at, "obc_ping\r\r")
   Stdin.after(2s, ctrl_q)
-  (exit_code, _) = tasks.all(main, () => {
+  (exit_code, _) = tasks.all(run_console, () => {
     _ = tasks.sleep(sent_at + 999ms)
     expect keep_alive_lines().is_empty()
 
@@ -661,7 +652,7 @@ test "a keep-alive is neither early nor a tenth of a second late, wherever the t
 test "a keep-alive waits for an arming to end, however it does" {
   use_keep_alive("2")
   (key, ending, ping) = each(
-    (ctrl_x, "T+0:00:05 SENT #1 OBC_REBOOT", "T+0:00:07 KEEP-ALIVE #2"),
+    (ctrl_x, "T+0:00:05 SENT #1 OBC_REBOOT [eb900001000300123c0f76]", "T+0:00:07 KEEP-ALIVE #2"),
     (ctrl_d, "T+0:00:05 DISARMED OBC_REBOOT: the operator disarmed it", "T+0:00:05 KEEP-ALIVE #1"),
     ("", "T+0:00:11 DISARMED OBC_REBOOT: the window closed", "T+0:00:11 KEEP-ALIVE #1"),
   )
@@ -669,7 +660,7 @@ test "a keep-alive waits for an arming to end, however it does" {
   Stdin.after(1500ms, "obc_reboot\r\r")
   if not key.is_empty() { Stdin.after(5500ms, key) }
   Stdin.after(12s, ctrl_q)
-  expect main() == 0 and logged("uplink.log")[1..3] == ["T+0:00:01 ARMED OBC_REBOOT", ending]
+  expect run_console() == 0 and logged()[..2] == ["T+0:00:01 ARMED OBC_REBOOT", ending]
   expect keep_alive_lines()[0] == ping
 }
 
@@ -677,7 +668,7 @@ test "SECONDS may be 1 or 3600" {
   (seconds, count) = each(("1", 1), ("3600", 0))
   use_keep_alive(seconds)
   Stdin.after(1500ms, ctrl_q)
-  expect main() == 0 and keep_alive_lines().size == count
+  expect run_console() == 0 and keep_alive_lines().size == count
 }
 
 test "any other SECONDS stops the console, with the reason" {
@@ -689,53 +680,44 @@ test "any other SECONDS stops the console, with the reason" {
   )
 
   use_keep_alive(seconds)
-  expect main() == 2 and Log.lines == ["console: --keep-alive {reason} (see --help)"]
-  expect not io.exists("uplink.log")
+  expect_no_start("--keep-alive {reason} (see --help)", exit_code: 2)
 }
 
 test "a dictionary with no fit OBC_PING stops the console, but only with --keep-alive" {
-  (dictionary, reason) = each(
-    ("0x0001 | PING | any | | Ask for a reply", "isn't in the dictionary"),
-    ("0x0001 | OBC_PING | safe nominal | | Ask for a reply", "isn't allowed in every mode"),
-    ("0x0001 | OBC_PING | any | hazardous | Ask for a reply", "is hazardous"),
-    ("0x0001 | OBC_PING | any | retired | Ask for a reply", "is retired"),
-    ("0x0001 | OBC_PING | any | | Ask for a reply\n  count int 1..3", "has parameters"),
+  (definition, reason) = each(
+    ("PING | any | | Ask for a reply", "isn't in the dictionary"),
+    ("OBC_PING | safe nominal | | Ask for a reply", "isn't allowed in every mode"),
+    ("OBC_PING | any | hazardous | Ask for a reply", "is hazardous"),
+    ("OBC_PING | any | retired | Ask for a reply", "is retired"),
+    ("OBC_PING | any | | Ask for a reply\n  count int 1..3", "has parameters"),
+    (
+      "OBC_PING | any | | Ask for a reply\n  does {each("reboot", "enter safe", "off camera", "capture")}",
+      "has an effect other than report",
+    ),
   )
 
+  use_dictionary("0x0001 | {definition}")
   if each(true, false) {
-    expect rehearse(dictionary, "").is_empty()
-  } else {
-    io.save("team.txt", dictionary)
-    Env.arguments = ["--dictionary", "team.txt"]
     use_keep_alive("5")
-    expect main() == 1 and Log.lines == ["console: can't keep the link alive: OBC_PING {reason}"]
-    expect not io.exists("uplink.log")
+    expect_no_start("can't keep the link alive: OBC_PING {reason}")
+  } else if definition.contains("does") {
+    _ = rehearse("\r\r")
+    expect debrief()[0] == "SENT #1 OBC_PING [eb900001000100200a6df4]"
+  } else {
+    _ = rehearse("")
+    expect debrief().is_empty()
   }
-}
-
-// Types the keys in one burst, and then quits. Returns the screen just before quitting.
-fn type_in_burst(keys: Str) -> Text {
-  run_as_written()
-  Stdin.after(500ms, keys)
-  Stdin.after(900ms, ctrl_q)
-  (exit_code, shown) = tasks.all(main, () => {
-    _ = tasks.sleep(800ms)
-    screen()
-  })
-
-  expect exit_code == 0
-  shown
 }
 
 const stray_text = "it has no parameters, but text was typed"
 
 test "text that's typed in a form with no parameters is refused, and the form says so" {
-  rows = type_in_burst("obc_report_health\rping\r").lines().map(row => copy row.cut_text("││").0)
+  rows = rehearse("obc_report_health\rping\r").lines().map(row => copy row.cut_text("││").0)
   expect rows[9..11].map(row => row.trim_prefix("│").trim()).join(" ") == "REFUSED: {stray_text}"
 }
 
 test "the command goes out once it's opened afresh, and an arrow doesn't count as text" {
-  _ = type_in_burst("obc_report_health\rping\r{escape}obc_report_health\r{down}\r")
+  _ = rehearse("obc_report_health\rping\r{escape}obc_report_health\r{down}\r")
   expect debrief() == [
     "REFUSED OBC_REPORT_HEALTH: {stray_text}",
     "SENT #1 OBC_REPORT_HEALTH [eb9000010002000b273e37]",
@@ -745,17 +727,17 @@ test "the command goes out once it's opened afresh, and an arrow doesn't count a
 
 // Esc, O, B is also how a terminal sends Down.
 test "a search whose Esc is lost or forgotten doesn't send the open form's command" {
-  _ = type_in_burst("obc_report_health\r{each(escape, "")}OBC_PING\r\r")
+  _ = rehearse("obc_report_health\r{each(escape, "")}OBC_PING\r\r")
   expect debrief() == List.filled(2, "REFUSED OBC_REPORT_HEALTH: {stray_text}")
 }
 
 test "nor does it arm or execute a hazardous one" {
-  _ = type_in_burst("deploy_antenna\r{each(escape, "")}OBC_REBOOT\r\r{ctrl_x}")
+  _ = rehearse("deploy_antenna\r{each(escape, "")}OBC_REBOOT\r\r{ctrl_x}")
   expect debrief() == List.filled(3, "REFUSED DEPLOY_ANTENNA: {stray_text}")
 }
 
 test "text that's typed after an arming stops its execution, and cancels it" {
-  _ = type_in_burst("deploy_antenna\r\rx{ctrl_x}{escape}deploy_antenna\r\r{ctrl_x}")
+  _ = rehearse("deploy_antenna\r\rx{ctrl_x}{escape}deploy_antenna\r\r{ctrl_x}")
   expect debrief() == [
     "ARMED DEPLOY_ANTENNA",
     "DISARMED DEPLOY_ANTENNA: its execution was refused",
@@ -766,16 +748,19 @@ test "text that's typed after an arming stops its execution, and cancels it" {
   ]
 }
 
-// Types the keys in the first second. Then this much time passes with no tick, as it does in a
-// suspend, and the session is stopped. test/suspend.py does that with a real Ctrl-Z.
+// Types the keys in the first second, and then stops the session at the end of a suspend.
 fn stop_after_gap(keys: Str, gap: Duration) {
-  run_as_written()
   Stdin.after(500ms, keys)
   stop_in_each_way(840ms)
-  _ = tasks.all(main, () => {
-    _ = tasks.sleep(830ms)
-    Process.time_asleep += gap
-  })
+  _ = run_with_gap(830ms, gap)
+}
+
+// Returns the keys for five commands that run the battery low in 86 seconds.
+fn drain_battery() -> Text {
+  names = [
+    "mode_nominal", "mode_science", "comm_transmitter_on", "cam_power_on", "thermal_heater_on",
+  ]
+  names.map(name => "{name}\r\r{escape}").join("")
 }
 
 test "a session that ends while it's suspended logs an arming's true end, and sends nothing" {
@@ -786,52 +771,28 @@ test "a session that ends while it's suspended logs an arming's true end, and se
   )
 
   stop_after_gap("obc_reboot\r\r", gap)
-  expect logged("uplink.log")[1..] == ["T+0:00:00 ARMED OBC_REBOOT", ending]
+  expect logged() == ["T+0:00:00 ARMED OBC_REBOOT", ending]
 }
 
 test "it also logs a battery that ran low meanwhile" {
-  names = [
-    "mode_nominal", "mode_science", "comm_transmitter_on", "cam_power_on", "thermal_heater_on",
-  ]
-  stop_after_gap(names.map(name => "{name}\r\r{escape}").join(""), 120s)
-  expect logged("uplink.log").last()
+  stop_after_gap(drain_battery(), 120s)
+  expect logged().last()
     == "T+0:02:00 ALERT the battery ran low at T+0:01:26, so the craft is in safe mode"
 }
 
-fn ping_dictionary(effect: Str) -> Text {
-  "0x0001 | OBC_PING | any | | Ask for a reply\n  does {effect}\n"
-}
-
-test "an OBC_PING that has an effect stops the console, but only with --keep-alive" {
-  dictionary = ping_dictionary(each("reboot", "enter safe", "off camera", "capture"))
-  if each(true, false) {
-    expect rehearse(dictionary, "\r\r")[0] == "SENT #1 OBC_PING [eb900001000100200a6df4]"
-  } else {
-    io.save("team.txt", dictionary)
-    Env.arguments = ["--dictionary", "team.txt"]
-    use_keep_alive("1")
-    Stdin.after(1500ms, ctrl_q)
-    expect main() == 1 and not io.exists("uplink.log")
-    expect Log.lines
-      == ["console: can't keep the link alive: OBC_PING has an effect other than report"]
-  }
-}
-
 test "an OBC_PING that only reports can keep the link alive" {
-  io.save("team.txt", ping_dictionary("report"))
-  Env.arguments = ["--dictionary", "team.txt"]
+  use_dictionary("0x0001 | OBC_PING | any | | Ask for a reply\n  does report\n")
   use_keep_alive("1")
   Stdin.after(1500ms, ctrl_q)
-  expect main() == 0
+  expect run_console() == 0
   expect debrief()[1..] == ["DONE #1 OBC_PING: battery 80%, 120.0 g, 0 images", "KEEP-ALIVE #1"]
 }
 
 test "the last message about an unsaved log has the file's name as it is" {
-  Env.arguments = ["--log", "lim.log"]
+  use_option("--log", "lim.log")
   Fs.max_file_size = 1024
-  run_as_written()
   Stdin.after(500ms, "obc_ping\r" + "\r".repeat(16) + ctrl_q)
-  expect main() == 1 and Stdout.out.ends_with("DONE #16 OBC_PING: acknowledged\n")
+  expect run_console() == 1 and Stdout.out.ends_with("DONE #16 OBC_PING: acknowledged\n")
   expect Log.lines
     == [`console: can't save the end of the log, so it's printed above: "lim.log": it's too large`]
 }
@@ -845,15 +806,11 @@ test "every message about a file has its name as it is, and so does the warning 
     ("--log", name, "can't save the end of the log, so it's printed above", "it's too large"),
   )
 
-  run_as_written()
-  Env.arguments = [option, path]
+  use_option(option, path)
   Fs.max_file_size = 60
   Stdin.after(500ms, "obc_ping\r\r")
   Stdin.after(900ms, ctrl_q)
-  (exit_code, shown) = tasks.all(main, () => {
-    _ = tasks.sleep(800ms)
-    screen()
-  })
+  (exit_code, shown) = run_and_look(800ms)
 
   problem = "\"{path}\": {reason}"
   expect exit_code == 1 and Log.lines == ["console: {start}: {problem}"]
@@ -867,20 +824,20 @@ fn trim_dictionary(places: Size) -> Text {
 }
 
 test "it doesn't start if a decimal has 19 places, and gives the limit" {
-  expect_refusal(trim_dictionary(19), 2, "a decimal has at most 18 places")
+  expect_mistake(trim_dictionary(19), 2, "a decimal has at most 18 places")
 }
 
 test "with 18 places, it loads and the value goes out" {
-  expect rehearse(trim_dictionary(18), "\r1e-18\r")[0]
-    .starts_with("SENT #1 TRIM bias=0.000000000000000001 [eb90000100010100000001")
+  use_dictionary(trim_dictionary(18))
+  _ = rehearse("\r1e-18\r")
+  expect debrief()[0].starts_with("SENT #1 TRIM bias=0.000000000000000001 [eb90000100010100000001")
 }
 
 test "Ctrl-D after the window has closed does nothing, and only one Ctrl-X is told of the window" {
-  run_as_written()
   Stdin.after(500ms, "obc_reboot\r\r")
   Stdin.after(11_200ms, "{ctrl_d}{ctrl_x}{ctrl_x}{ctrl_q}")
-  expect main() == 0
-  expect saved_lines() == [
+  expect run_console() == 0
+  expect logged() == [
     "T+0:00:00 ARMED OBC_REBOOT",
     "T+0:00:10 DISARMED OBC_REBOOT: the window closed",
     "T+0:00:11 REFUSED OBC_REBOOT: the 10s arming window has closed",
@@ -888,16 +845,12 @@ test "Ctrl-D after the window has closed does nothing, and only one Ctrl-X is to
   ]
 }
 
-fn saved_lines() -> List<Text> {
-  io.read_text("uplink.log").lines()[1..].map(line => copy line)
-}
-
 test "a command that was armed by hand during a wait does the step that follows" {
   use_procedure("wait 2\nOBC_REBOOT")
   Stdin.after(500ms, "obc_reboot\r\r")
   Stdin.after(3200ms, ctrl_x + ctrl_q)
-  expect main() == 0
-  expect saved_lines() == [
+  expect run_console() == 0
+  expect logged() == [
     "T+0:00:00 ARMED OBC_REBOOT",
     "T+0:00:02 STEP 1 DONE wait 2",
     "T+0:00:03 SENT #1 OBC_REBOOT [eb900001000300123c0f76]",
@@ -910,11 +863,8 @@ test "a command that was armed by hand during a wait does the step that follows"
 test "a session that ends while it's suspended logs a wait, the battery and an arming, in order" {
   use_procedure("wait 5\nOBC_PING")
   use_keep_alive("2")
-  names = [
-    "mode_nominal", "mode_science", "comm_transmitter_on", "cam_power_on", "thermal_heater_on",
-  ]
-  stop_after_gap(names.map(name => "{name}\r\r{escape}").join("") + "obc_reboot\r\r", 120s)
-  expect saved_lines().last_items(5) == [
+  stop_after_gap(drain_battery() + "obc_reboot\r\r", 120s)
+  expect logged().last_items(5) == [
     "T+0:00:00 ARMED OBC_REBOOT",
     "T+0:00:05 STEP 1 DONE wait 5",
     "T+0:02:00 ALERT the battery ran low at T+0:01:26, so the craft is in safe mode",
@@ -928,8 +878,8 @@ test "stray text doesn't stop a keep-alive, and neither that nor a check clears 
   use_keep_alive("2")
   Stdin.after(500ms, "obc_ping\rx")
   Stdin.after(3200ms, "{ctrl_n}\r{ctrl_n}\r{ctrl_q}")
-  expect main() == 0
-  expect saved_lines() == [
+  expect run_console() == 0
+  expect logged() == [
     "T+0:00:02 SENT #1 OBC_PING [eb900001000100200a6df4]",
     "T+0:00:02 DONE #1 OBC_PING: acknowledged",
     "T+0:00:02 KEEP-ALIVE #1",
@@ -958,7 +908,7 @@ test "of a range's several mistakes, only the first is named" {
     ),
   )
 
-  expect_refusal("0x0001 | TRIM | any | | Trim the bias\n  bias {range}\n", 2, reason)
+  expect_mistake("0x0001 | TRIM | any | | Trim the bias\n  bias {range}\n", 2, reason)
 }
 
 test "the dictionary's mistake is named first, then the procedure's, the ping's and the log's" {
