@@ -534,17 +534,51 @@ table Written | text: Str {
   is_charged  | "check battery 80"
 }
 
-// `fire` arms the antenna and executes it, which fails on board the second time.
-type Deed = ping | nominal | fire | unarmed | watchdog | other_watchdog | try_step | skip | idle
+// What an operator can do. `arm`, `execute` and `fire` are for the antenna, and `fire` does both of
+// the others at once. It fails on board the second time.
+type Act =
+  | ping
+  | nominal
+  | watchdog
+  | other_watchdog
+  | refused
+  | arm
+  | execute
+  | fire
+  | disarm
+  | try_step
+  | skip
+  | idle
+
+fn Mission.act(edit self, act: Act, now: Duration) {
+  match act {
+    :ping => @send(typed("OBC_PING"), now)
+    :nominal => @send(typed("MODE_NOMINAL"), now)
+    :watchdog => @send(typed("OBC_SET_WATCHDOG 10.0"), now)
+    :other_watchdog => @send(typed("OBC_SET_WATCHDOG 100"), now)
+    :refused => @send(typed("OBC_SET_WATCHDOG 9"), now)
+    :arm => @arm(typed("DEPLOY_ANTENNA"), now)
+    :execute => @send(typed("DEPLOY_ANTENNA"), now)
+    :fire => {
+      @act(:arm, now)
+      @act(:execute, now)
+    }
+    :disarm => @disarm(now)
+    :try_step => _ = @try_step(now)
+    :skip => @skip_step(now)
+    :idle => {}
+  }
+}
+
 type HalfSeconds = Int where 0 <= it <= 9
 
-// What the ticket says of a procedure, followed from the frames' lines and the craft's panel.
+// What README.md says of a procedure, followed from the frames' lines and the craft's panel.
 type Debriefer {
   left: List<Written>,
   lines: List<Text> = [],
   done: Int = 0,
   skipped: Int = 0,
-  strays: Int = 0,
+  off_procedure: Int = 0,
   waited: Int = 0,
 }
 
@@ -553,7 +587,7 @@ fn Debriefer.note(edit self, what: Str, reason: Str = "") {
 }
 
 fn Debriefer.sum_up(edit self) {
-  counts = "{@done} done, {@skipped} skipped, {@left.size} left, {@strays} off-procedure"
+  counts = "{@done} done, {@skipped} skipped, {@left.size} left, {@off_procedure} off-procedure"
   @lines.push("PROCEDURE ENDED: {counts}")
 }
 
@@ -572,7 +606,7 @@ fn Debriefer.pass_half_second(edit self) {
 
 fn Debriefer.hear(edit self, command: Str, reply: Reply) {
   if @left[0].text != command {
-    @strays += 1
+    @off_procedure += 1
     @lines.push("OFF-PROCEDURE #{reply.sequence} {reply.name}")
   } else if reply.outcome is :done(_) {
     @end_step(true)
@@ -589,9 +623,9 @@ fn Debriefer.try_step(edit self, craft: Craft) {
   }
 }
 
-test "the debrief is what the ticket's rules give, whatever the operator does" (
+test "the debrief agrees with a plain model of the procedure, whatever the operator does" (
   steps: List<Written>,
-  deeds: List<(HalfSeconds, Deed)>,
+  acts: List<(HalfSeconds, Act)>,
 ) {
   var mission = following(steps.map(step => step.text).join("\n")), now = 0s
   var model = Debriefer { left: steps }
@@ -600,28 +634,16 @@ test "the debrief is what the ticket's rules give, whatever the operator does" (
   mission.send(typed("COMM_TRANSMITTER_ON"), now)
   if not steps.is_empty() { model.hear("COMM_TRANSMITTER_ON", mission.replies[0]) }
 
-  for (pause, deed) in deeds.first_items(30) {
+  for (pause, act) in acts.first_items(30) {
     now += pause * 500ms
     for _ in 0..pause { model.pass_half_second() }
 
     frames_before = mission.replies.size
-    match deed {
-      :ping => mission.send(typed("OBC_PING"), now)
-      :nominal => mission.send(typed("MODE_NOMINAL"), now)
-      :fire | :unarmed => {
-        if deed == :fire { mission.arm(typed("DEPLOY_ANTENNA"), now) }
-        mission.send(typed("DEPLOY_ANTENNA"), now)
-      }
-      :watchdog => mission.send(typed("OBC_SET_WATCHDOG 10.0"), now)
-      :other_watchdog => mission.send(typed("OBC_SET_WATCHDOG 100"), now)
-      :try_step => _ = mission.try_step(now)
-      :skip => mission.skip_step(now)
-      :idle => {}
-    }
+    mission.act(act, now)
 
     if model.left.is_empty() { continue }
-    if deed == :try_step { model.try_step(mission.craft) }
-    if deed == :skip { model.end_step(false) }
+    if act == :try_step { model.try_step(mission.craft) }
+    if act == :skip { model.end_step(false) }
     if mission.replies.size > frames_before {
       some(:sent(_, command, _)) = mission.log.last_where(
         record => record.event is :sent(_, _, _)
@@ -718,24 +740,9 @@ fn Mission.operators_story(self) -> List<Text> {
   story
 }
 
-type Act = ping | nominal | refused | arm | execute | disarm | try_step | skip | idle
 type ShortInterval = Int where 1 <= it <= 12
 
-fn Mission.act(edit self, act: Act, now: Duration) {
-  match act {
-    :ping => @send(typed("OBC_PING"), now)
-    :nominal => @send(typed("MODE_NOMINAL"), now)
-    :refused => @send(typed("OBC_SET_WATCHDOG 9"), now)
-    :arm => @arm(typed("DEPLOY_ANTENNA"), now)
-    :execute => @send(typed("DEPLOY_ANTENNA"), now)
-    :disarm => @disarm(now)
-    :try_step => _ = @try_step(now)
-    :skip => @skip_step(now)
-    :idle => {}
-  }
-}
-
-test "keep-alives go out when the ticket says, and the rest is as it would be without them" (
+test "keep-alives go out when the link is quiet and nothing is armed, and change nothing else" (
   seconds: ShortInterval,
   steps: List<Written>,
   acts: List<(Pause, Act)>,
