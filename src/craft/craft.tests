@@ -31,7 +31,7 @@ test "a low battery brings safe mode, with every device off, and then it recover
   expect craft.advance(1h) is none and craft.battery.percent() > 80
 }
 
-test "it falls back from a mode with nothing on, and from safe mode with a device on" {
+test "the craft falls back from a mode with nothing on, and from safe mode with a device on" {
   var craft = each(Craft { mode: :maneuver }, Craft { powered: Set.of([Device.transmitter]) })
   expect craft.advance(1h) is not none and craft.mode == :safe and craft.powered.is_empty()
 }

@@ -26,11 +26,14 @@ test "every text of up to five characters is read as std reads it" {
   }
 }
 
-test "so is any other text" (text: Text, places: Places) {
+test "any text is read as std reads it" (text: Text, places: Places) {
   expect read(text, places) == reference(text, places)
 }
 
-test "so are long numbers, and those at the ends of the range" (places: Places, exponent: i8) {
+test "long numbers, and those at the ends of the range, are read as std reads them" (
+  places: Places,
+  exponent: i8,
+) {
   zeros = "0".repeat(30)
   for digits in ["0", "1", "2147483647", "2147483648", "2147483649", "9223372036854775808"] {
     for plain in ["{digits}", "{zeros}{digits}.{zeros}", ".{zeros}{digits}", "{digits}{zeros}"] {

@@ -9,7 +9,7 @@ test "the bytes are as the layout says" {
 
 test "a frame decodes to what was encoded" (frame: Frame) { expect decode(encode(frame)) == frame }
 
-test "so does the longest frame" {
+test "the longest frame decodes to what was encoded" {
   values = List.filled(max_parameters, each(i32.min_value(), i32.max_value()))
   frame = Frame { sequence: 0xffff, command: Command { opcode: 0xffff, values } }
   expect decode(encode(frame)) == frame

@@ -53,18 +53,18 @@ test "an armed command executes within the window, once" {
   expect gate.send(fire(10), :maneuver, now) fails Refusal.not_armed
 }
 
-test "it doesn't execute outside the window" {
+test "an armed command doesn't execute outside the window" {
   var gate = armed_gate()
   expect gate.send(fire(10), :maneuver, each(70s, 1000h, 59s)) fails Refusal.window_closed
 }
 
-test "it doesn't execute with other values, and trying cancels the arming" {
+test "an armed command doesn't execute with other values, and trying cancels the arming" {
   var gate = armed_gate()
   expect gate.send(fire(11), :maneuver, 61s) fails Refusal.values_differ
   expect gate.send(fire(10), :maneuver, 62s) fails Refusal.not_armed
 }
 
-test "it doesn't execute once the craft has left the mode" {
+test "an armed command doesn't execute once the craft has left the mode" {
   var gate = armed_gate()
   expect gate.send(fire(10), :safe, 61s) fails Refusal.wrong_mode(:safe)
 }
