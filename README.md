@@ -1,21 +1,36 @@
 # Spacecraft Command Console
-A full-screen terminal console for rehearsing operations against a simulated student satellite. Find
-a command by typing part of its name, fill in its parameters, and send it. The console refuses a
-value that's out of range or has too many decimal places, a command that the craft's mode doesn't
-allow, and a hazardous command that wasn't armed in the last 10 seconds.
+This is a full-screen terminal console on which a team rehearses operations against a simulated student
+satellite. You find a command by typing part of its name, fill in its parameters, and send it. The
+console refuses a value that's out of range or has too many decimal places, a command that the craft's
+mode doesn't allow, and a hazardous command that wasn't armed in the last 10 seconds. A log records
+every frame that's sent, and every refusal with its reason.
+
+## A first rehearsal
+Build the console and start it, in a terminal of 80 by 24 or larger.
 
     stet build
     tmp/main
 
-It's laid out for 80 by 24 or larger. `--dictionary FILE` loads your own commands in place of the 216
-that are built in. The log is added to uplink.log, or to the file that `--log FILE` names. A log that's
-sent to the console's own terminal, as by `--log /dev/stdout`, is lost.
-`--procedure FILE` follows a written procedure, and `--keep-alive SECONDS` pings a quiet link.
+1. Type `fire` and press Enter to open the thruster's form. Type `1.5`, Enter, `aft`, Enter. The command
+   is refused, since the craft starts in safe mode.
+2. Press Esc, type `nominal`, and press Enter twice. The craft is now in nominal mode.
+3. Press Esc, type `maneuver`, and press Enter twice. The craft is now in maneuver mode.
+4. Press Esc and repeat step 1. This time it arms the thruster, and a countdown begins.
+5. Press Ctrl-X within 10 seconds. The thruster fires, and the fuel falls to 118.5 g.
+6. Press Ctrl-Q to quit.
 
+The log is added to uplink.log, or to the file that `--log FILE` names. A log that's sent to the
+console's own terminal, as by `--log /dev/stdout`, is lost.
+
+An orbit takes six minutes, of which two are in eclipse. Deploy the solar panels before you switch
+much on: below 20% of its battery, the craft falls back to safe mode by itself.
+
+## The keys
 | Key | What it does |
 |-|-|
 | Letters, Up, Down | Search and select, or fill in and move between the parameters |
 | Enter | Chooses a command, or goes to the next parameter. In the last, it sends the command, or arms a hazardous one |
+| Ctrl-U | Erases what's before the cursor, in the search or a parameter |
 | Ctrl-X | Executes the hazardous command that's in the form |
 | Ctrl-D | Disarms |
 | Ctrl-N | Opens the form for the procedure's current step, filled in, or tests its check |
@@ -23,23 +38,20 @@ sent to the console's own terminal, as by `--log /dev/stdout`, is lost.
 | Esc | Goes back to the search |
 | Page Up, Page Down | Scroll the log |
 | Ctrl-Q | Quits |
+| Ctrl-C | Quits in the same way, but with exit code 130 |
 
-Once any character has been typed or pasted in a form that has no parameters, every attempt to send, arm
-or execute from it is refused with `it has no parameters, but text was typed`, ahead of any other reason.
-Like any refusal, that cancels an arming. To go on, open the command afresh. Keys that type nothing, such
-as the arrows, don't count. The rule has a limit: Esc and a capital O that arrive together, as on a slow
-link, can be read as another key, such as Down or Enter. So **it's safer to search in lower case.**
+If you forget Esc, your next search lands in the open form. In a form with no parameters, any character
+that's typed or pasted is stray text. Every attempt to send, arm or execute from that form is then
+refused with `it has no parameters, but text was typed`, ahead of any other reason. Like any refusal,
+that cancels an arming. To go on, open the command afresh. Keys that type nothing, such as the arrows,
+don't count.
 
-## A first rehearsal
-1. Type `fire`, Enter, `1.5`, Enter, `aft`, Enter. It's refused, since the craft starts in safe mode.
-2. Type Esc, `nominal`, Enter, Enter, and then Esc, `maneuver`, Enter, Enter.
-3. Press Esc and repeat step 1, which now arms the thruster. Press Ctrl-X before the countdown ends.
-
-An orbit takes six minutes, of which two are in eclipse. Deploy the solar panels before you switch
-much on: below 20% of its battery, the craft falls back to safe mode by itself.
+The rule has a limit: Esc and a capital O that arrive together, as on a slow link, can be read as another
+key, such as Down or Enter. So **it's safer to search in lower case.**
 
 ## Following a procedure
-The sample goes from launch to a downlinked image.
+A procedure is a written list of steps for the operator to follow. The sample goes from launch to a
+downlinked image.
 
     tmp/main --procedure procedures/first_image.txt
 
@@ -75,6 +87,8 @@ marked. The log is the debrief, and gets lines like these:
     PROCEDURE ENDED: 1 done, 1 skipped, 0 left, 1 off-procedure
 
 ## Keeping the link alive
+With `--keep-alive SECONDS`, the console pings the craft whenever the link has been quiet.
+
     tmp/main --keep-alive 2
 
 SECONDS is a whole number from 1 to 3600. Whenever that long has passed since the last frame, or since
@@ -96,8 +110,9 @@ is allowed in every mode, and has no `does` but `report`. Otherwise the console 
 wrong, and exits with code 1.
 
 ## The dictionary
-A command is a line of `OPCODE | NAME | MODES | FLAGS | SUMMARY`, with its parameters and its effect
-indented below it. src/dictionary/commands.txt is the built-in one.
+The console has 216 commands built in, from src/dictionary/commands.txt, and `--dictionary FILE` loads
+your own in their place. A command is a line of `OPCODE | NAME | MODES | FLAGS | SUMMARY`, with its
+parameters and its effect indented below it.
 
     # A comment has a line to itself.
     0x0001 | PING | any | | Ask for a reply
@@ -128,110 +143,45 @@ indented below it. src/dictionary/commands.txt is the built-in one.
 
 ## The frame
 Every field is big-endian. A decimal is sent as a count of its last place, so the 1.5 above is 15, and
-a choice as its position, from 0.
+a choice as its position, from 0. Each session numbers its frames from 1, and after 65535 goes on from 0.
 
 | Sync, EB90 | Sequence | Opcode | Count | Values, signed | CRC-32 of all before it |
 |-|-|-|-|-|-|
 | 2 bytes | 2 | 2 | 1 | 4 each | 4 |
 
-## What's proved
-Here, an *order* is one attempt to send or arm the command that's in the form. A *tick* is the console's
-update of the time, ten times a second. A *record* is an entry in the log, before it's written as a line.
+## What's proved, and what's only tested
+`stet prove` proves these rules for every input:
 
-**Sending and arming**
-- A frame reaches the craft only if its command is in the dictionary and isn't retired, every value is
-  in its range, and the craft is then in a mode that the command allows.
-- A hazardous command reaches it only by Ctrl-X, and only if the same command, with the same values,
-  was armed less than 10 seconds before. Every order cancels the earlier arming, even if the order is
-  refused, so one arming can't fire twice.
-- Whatever dictionary is loaded, the craft burns propellant or deploys a part only at an order that
-  was armed in that way.
-- Only Enter in the form arms a command. Apart from a keep-alive, what's armed or sent is the form's
-  command, with the text that's in its fields.
-- Nothing is armed or sent from a form that has noticed stray text, and the form never forgets it.
-  Noticing the text is only tested.
-- An order to send that meets those conditions makes exactly one frame. An order to arm a legal,
-  hazardous command arms it, and sends no frame.
-- The time of a key is read as the key is handled, and not at the last tick. It comes from a clock
-  that can't be set, and that runs on while the computer sleeps.
-- As of the last tick or order, there's a countdown for the banner exactly when a command is armed and
-  its window is open. It has that command's name and values, and the time that was left.
+- **Sending.** A command reaches the craft only if it's in the dictionary and isn't retired, its values
+  are in range, and the craft's mode allows it. An attempt to send that meets the rules here makes
+  exactly one frame.
+- **Arming.** A hazardous command goes out only by Ctrl-X, less than 10 seconds after it was armed with the
+  same values. Any attempt to send or arm ends the earlier arming, so one arming can't fire twice.
+  Whatever the dictionary says, nothing else burns fuel or deploys a part.
+- **The form.** Apart from a keep-alive, what goes out is exactly what's in the form, and is never rounded.
+  Nothing is armed or sent from a form that has noticed stray text.
+- **Frames.** Decoding an encoded frame gives back the same command and values.
+- **The picker.** It offers only commands from the loaded dictionary, and never a retired one.
+- **Procedures.** Steps end one at a time and in order, and one is logged as done only if it happened while
+  it was current. A procedure never arms or sends anything by itself.
+- **Keep-alives.** One never goes out early, or while a command is armed. It never changes the craft, an
+  arming or a step.
+- **The log.** In memory, it has the exact bytes of every frame and an entry for every refusal, and nothing
+  is taken out of it.
 
-**Values and frames**
-- A value that goes out is exactly the number that was typed, or the choice that was named. It's never
-  rounded. Every number that's in step and fits in 32 bits is read, unless its exponent has more than
-  three digits.
-- Decoding an encoded frame gives back the same command and values.
-- Frames are numbered from 1 with no gaps, and after 65535 they go on from 0.
+The proofs start from the loaded dictionary, the loaded procedure and the text in the form. They don't
+rule out a panic, which would end the program. That time never goes back is checked at run time.
 
-**The picker**
-- It lists and opens only commands from the loaded dictionary, and never a retired one.
+`stet test --scripts` tests the rest, which includes:
 
-**Procedures**
-- The log ends steps one at a time and in order, from step 1, and never one twice.
-- A step is logged as done only if it happened while it was current.
-  - A command has just gone out with the step's values, and the craft has answered DONE.
-  - The craft passes a check at that moment.
-  - A wait has had its whole time, counted from the session's start or from when the log says that the
-    step before it ended. If that step was skipped, it's only tested that the log has the right time.
-- A procedure never arms or sends anything by itself: an order takes Enter or Ctrl-X in the form.
-  Ctrl-N opens only commands from the loaded dictionary, and never a retired one.
-- After a tick, no wait whose time is up is still current.
-- Ctrl-N and waits leave an arming as it is, and skipping a step leaves nothing armed.
+- Reading the dictionary, the procedure and the options, and the reasons for their mistakes.
+- Searching, drawing the screen, what each key does, and noticing stray text.
+- The words of each refusal and each line in the log, and that the file gets every line, even on a failing
+  or shared disk.
+- That a step that did happen is logged as done, which frames are off-procedure, the counts, and the time
+  from which a wait counts after a skipped step.
+- That the log says when and why each arming ended, and has each fall back to safe mode.
+- That waits, pings and the banner are on time, and that a session ends properly while it's suspended.
+- The simulation, including when the battery runs low.
 
-**Keep-alives**
-- One never goes out sooner than SECONDS after any earlier frame, or after the session began. Only a
-  frame starts the count again.
-- None goes out while an arming's window is open, and none changes an arming. At any other time, if
-  the console looks and finds one due, it sends exactly one.
-- One never changes the craft's mode, its devices, what it has stored or anything else about it.
-- Sending one never ends a step, and is never counted as off-procedure.
-- Its command has no parameters and isn't hazardous. It's checked, numbered and logged like any other
-  frame, and a KEEP-ALIVE record with its number comes after it.
-
-**The log**
-- Each order to send adds either a refusal or one SENT record. Only those orders and keep-alives add a
-  SENT record.
-- A SENT record has the exact bytes that the craft received. Its number, command and values agree with
-  those bytes.
-- If a command was armed as of the last tick or order, ending the session logs why that ended: the window
-  closed if 10 seconds have passed, and otherwise the session ended. It also logs any fall back to safe
-  mode since then, and sends nothing.
-- No key or tick takes anything out of the log in memory.
-- A command is refused only for a condition that it really breaks. That the log and the form give that
-  reason is only tested.
-- Records count as saved only once a write to the file has succeeded. The screen never waits for the
-  file's lock.
-
-**The craft**
-- After time has passed, a craft whose battery is low is in safe mode with everything off. While time
-  passes, only a low battery changes its mode.
-
-### Where the proofs stop
-They start from the loaded dictionary, the loaded procedure and the text in the form, and end at the
-frame's bytes and the records in memory. They don't rule out a panic, which would end the program. That
-time never goes back is checked at run time.
-
-These are only tested:
-- Reading the dictionary's file, including its modes, flags and ranges, the reasons for its mistakes,
-  and that no command takes lines from under a heading that's commented out.
-- Reading a procedure's file, including its values and the reasons for its mistakes.
-- That a command or a check that did happen is logged as done, which frames are marked as off-procedure,
-  the NOT MET lines, and that the counts are right and are logged once.
-- That `--keep-alive` is read and finds OBC_PING, and the reasons for not starting with it. That a
-  keep-alive leaves the search, the form and the log's scrolling alone.
-- That the console ticks, and looks for a keep-alive, often enough for waits, the banner and pings to be
-  on time.
-- Which names match a search and in what order, and that Enter opens the highlighted one.
-- That each key does what the table above says, and that one press makes only one order.
-- That a choice's name is accepted.
-- Drawing the screen, including the banner and the procedure's rows.
-- Writing a value as text, and turning a record into its line.
-- The words of a refusal, including which condition a number that can't be read is told. That a form
-  notices stray text only if some was typed.
-- That the session's times all count from the same start.
-- That while the session runs, the log says when and why an arming ended, and has each fall back to safe
-  mode. That a session is ended at the right time and with no keep-alive, even while it's suspended.
-- That the file gets every line in order, on a failing disk or one that several consoles share, and that
-  saving is tried again each second.
-- The rest of the simulation, including when the battery runs low.
+`stet prove --list-claims` prints every claim in its exact words, with some finer ones that aren't here.
