@@ -100,6 +100,12 @@ pub fn Mission.advance(edit self, now: Duration) {
   claim not is_wait_over(@procedure, now)
   claim is_wait_over(old @procedure, now) or identical(@procedure, old @procedure)
 
+  // If a window has closed since the last call, the log ends with that.
+  claim if old @gate.armed is some(arming) and old @now - arming.time < 10s <= now - arming.time {
+    @log.size > old @log.size
+      and @log[@log.size - 1] == Record { time: now, event: :disarmed(arming.summary, :expired) }
+  }
+
   arming = copy @open_arming()
   @now = now
   @end_waits()

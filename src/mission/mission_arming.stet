@@ -74,6 +74,9 @@ type Trigger =
 // Every arming ends here. `open` is what `open_arming` returned just before the trigger, since
 // afterward the window has closed or the gate has used the arming up.
 fn Mission.end_arming(edit self, open: Arming?, trigger: Trigger) {
+  claim identical(self, Mission { ..old self, gate: @gate, log: @log })
+  claim @gate.armed == if trigger is :timeout { old @gate.armed } else { none }
+
   // A closed window stays in the gate, so that a late execution can be told of it.
   if trigger is not :timeout { @gate.disarm() }
 

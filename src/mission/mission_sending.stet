@@ -70,9 +70,17 @@ pub fn Mission.send(edit self, order: Order, now: Duration) {
 
   @end_arming(arming, :order_cleared(order.summary()))
 
-  // Saying this here makes the proof several times quicker.
+  // Saying these here makes the proof several times quicker.
   prove sent_count(@log) == sent_count(old @log)
+  prove is_unspent(@craft, old @craft) and @dictionary.find(order.entry.opcode) == order.entry
+  prove if order.entry.is_hazardous {
+    old @gate.armed is some(used)
+      and asks_for(order, used.command)
+      and gate.is_armed(old @gate.armed, used.command, now)
+  }
+
   reply = @uplink(order, take cleared)
+  prove order.entry.is_hazardous or is_unspent(@craft, old @craft)
   spec sent_at = @log.size - 2
   @compare_with_step(order, reply)
   prove @log[sent_at].event is :sent(_, _, _) and are_about_procedure(@log[sent_at + 2..])
@@ -81,6 +89,13 @@ pub fn Mission.send(edit self, order: Order, now: Duration) {
 fn Mission.uplink(edit self, order: Order, take cleared: Cleared<Command>) -> Reply {
   claim sent_count(@log) == sent_count(old @log) + 1
   claim @replies.last() == result
+
+  // Only a hazardous command burns propellant or deploys a part.
+  claim after Craft.receive(_, _, bytes) returned _ {
+    frame.decode(bytes) returns received
+      and (is_unspent(@craft, old @craft)
+        or @dictionary.find(received.command.opcode)?.is_hazardous == true)
+  }
 
   sequence = @next_sequence
   bytes = gate.to_frame(take cleared, sequence)
