@@ -70,7 +70,8 @@
 ### Arming
 - A command has to be legal when it's armed, and again when it's executed.
 - Arming again starts a new window. Leaving the form doesn't disarm, and the banner stays up.
-- The first Ctrl-X after the window is told that it has closed, even if a keep-alive went out in between.
+- A late Ctrl-X is told that the window has closed, even if a keep-alive went out in between. A refused
+  execution uses the arming up, so a second one is told that the command isn't armed.
 
 ### Procedures
 - `wait`, `check`, a mode and every name are case-sensitive, and the number of a wait or a check is only
