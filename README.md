@@ -153,13 +153,14 @@ a choice as its position, from 0. Each session numbers its frames from 1, and af
 `stet prove` proves these rules for every input:
 
 - **Sending.** A command reaches the craft only if it's in the dictionary and isn't retired, its values
-  are in range, and the craft's mode allows it. An attempt to send that meets the rules here makes
-  exactly one frame.
+  are in range, and the craft's mode allows it. An attempt to send makes exactly one frame if its values
+  can be read and it meets the rules here.
 - **Arming.** A hazardous command goes out only by Ctrl-X, less than 10 seconds after it was armed with the
   same values. Any attempt to send or arm ends the earlier arming, so one arming can't fire twice.
   Whatever the dictionary says, nothing else burns fuel or deploys a part.
 - **The form.** Apart from a keep-alive, what goes out is exactly what's in the form, and is never rounded.
-  Nothing is armed or sent from a form that has noticed stray text.
+  Any number that's in step and fits in 32 bits can be read, unless its exponent has more than three
+  digits. Nothing is armed or sent from a form that has noticed stray text.
 - **Frames.** Decoding an encoded frame gives back the same command and values.
 - **The picker.** It offers only commands from the loaded dictionary, and never a retired one.
 - **Procedures.** Steps end one at a time and in order, and one is logged as done only if it happened while
@@ -175,7 +176,7 @@ rule out a panic, which would end the program. That time never goes back is chec
 `stet test --scripts` tests the rest, which includes:
 
 - Reading the dictionary, the procedure and the options, and the reasons for their mistakes.
-- Searching, drawing the screen, what each key does, and noticing stray text.
+- Searching, drawing the screen, what each key does, accepting a choice, and noticing stray text.
 - The words of each refusal and each line in the log, and that the file gets every line, even on a failing
   or shared disk.
 - That a step that did happen is logged as done, which frames are off-procedure, the counts, and the time
